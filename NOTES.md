@@ -1,0 +1,13 @@
+# Notes
+
+## Open questions about the spec
+- **Where is the grid, and who owns a square's border?** SPEC.md doesn't say. Grid points are the multiples of the spacing, and each is the center of a square. A square owns its low x and low y sides, so a coordinate that's exactly halfway rounds up, even when it's negative.
+- **May an edge pass close to a vertex?** SPEC.md only says that edges meet at their ends, so it may. Keeping them apart takes iterated snap rounding, which would break the limit on straying. So rounding a result again can bend it further.
+
+## Rules that must always hold
+1. Every vertex lies exactly on the grid.
+2. Edges meet only at their ends: none crosses, overlaps or runs through the end of another.
+3. No line strays more than half a square's diagonal from its original.
+4. A segment goes through the center of every hot square that it passes, in order, and through no others. A square is hot if it holds an endpoint or a crossing.
+5. No segment is lost. It's either reported as collapsed, or listed on exactly the edges that it runs along.
+6. The answer is exact for any coordinates, however large.
