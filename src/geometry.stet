@@ -1,0 +1,27 @@
+// Points and straight lines with integer coordinates, and exact tests of how they lie.
+
+import ./exact
+
+pub data Point { x: Int, y: Int }
+
+// Points are ordered by x, and then by y.
+pub Point is Ordered
+
+// The points from `from` to `to`, including both. The two may be equal.
+pub data Line { from: Point, to: Point }
+
+pub fn Line.dx(self) -> i128 { i128(@to.x) - @from.x }
+
+pub fn Line.dy(self) -> i128 { i128(@to.y) - @from.y }
+
+// Returns 1 if the point is to the left of the line, -1 if it's to the right, and 0 if it's in
+// line.
+pub fn Line.side_of(self, point: Point) -> Int {
+  exact.compare_products(@dx(), i128(point.y) - @from.y, @dy(), i128(point.x) - @from.x)
+}
+
+// Whether each line goes from one side of the other to the opposite side. Lines that only touch or
+// overlap don't cross.
+pub fn Line.crosses(self, other: Line) -> Bool { @separates(other) and other.separates(self) }
+
+fn Line.separates(self, other: Line) -> Bool { @side_of(other.from) * @side_of(other.to) < 0 }
