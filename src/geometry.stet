@@ -10,6 +10,11 @@ pub Point is Ordered
 // The points from `from` to `to`, including both. The two may be equal.
 pub data Line { from: Point, to: Point }
 
+// An upright rectangle, including its sides.
+pub data Rect { low: Point, high: Point }
+
+pub fn Rect.at(point: Point) -> Rect { Rect { low: point, high: point } }
+
 pub fn Line.dx(self) -> i128 { i128(@to.x) - @from.x }
 
 pub fn Line.dy(self) -> i128 { i128(@to.y) - @from.y }

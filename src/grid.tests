@@ -1,0 +1,37 @@
+import ./shapes { line, point }
+
+const tens = Grid { spacing: 10 }
+
+fn passes_origin(line: Line) -> Bool { tens.passes(line, Rect.at(point(0, 0))) }
+
+test "a point goes to the nearest grid point, and a tie rounds up" {
+  expect tens.snap(point(14, -16)) == point(10, -20)
+  expect tens.snap(point(15, -15)) == point(20, -10)
+  expect Grid { spacing: 3 }.snap(point(1, 2)) == point(0, 3)
+}
+
+test "a grid point that doesn't fit in an Int is none" {
+  corner = point(Int.max_value(), Int.min_value())
+  expect Grid { spacing: 1 }.snap(corner) == corner
+  expect Grid { spacing: 2 }.snap(corner) is none
+}
+
+test "a square has its low sides, and not its high ones" {
+  expect passes_origin(line(-5, -20, -5, 20)) and passes_origin(line(-20, -5, 20, -5))
+  expect not passes_origin(line(5, -20, 5, 20)) and not passes_origin(line(-20, 5, 20, 5))
+  expect passes_origin(line(-9, 0, -5, 0)) and not passes_origin(line(9, 0, 5, 0))
+}
+
+test "a square has only its lowest corner" {
+  expect passes_origin(line(-10, 0, 0, -10)) and passes_origin(line(0, -10, -10, 0))
+  for other in [line(10, 0, 0, 10), line(-10, 0, 0, 10), line(0, -10, 10, 0)] {
+    expect not passes_origin(other)
+    expect not passes_origin(Line { from: other.to, to: other.from })
+  }
+}
+
+test "a line passes a block if it passes any of its squares" {
+  block = Rect { low: point(0, 0), high: point(30, 10) }
+  expect tens.passes(line(30, 19, 39, 10), block)
+  expect not tens.passes(line(30, 20, 40, 10), block)
+}
