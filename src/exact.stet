@@ -19,3 +19,28 @@ pub fn compare_products(a: i128, b: i128, c: i128, d: i128) -> Int {
 fn fits_int(n: i128) -> Bool { Int.min_value() <= n <= Int.max_value() }
 
 fn big_product(a: i128, b: i128) -> Integer { Integer.from_i128(a).mul(Integer.from_i128(b)) }
+
+// Stands for a * b - c * d, which may be too large to store.
+pub data Determinant { a: i128, b: i128, c: i128, d: i128 }
+
+// Returns `amount * part / whole`, rounded down. `part / whole` has to be from 0 to 1.
+pub fn share(amount: i128, part: Determinant, whole: Determinant) -> i128 {
+  if is_small(amount) and part.has_small_terms() and whole.has_small_terms() {
+    return (amount * part.small_value()).floor_div(whole.small_value())
+  }
+
+  scaled = Integer.from_i128(amount).mul(part.big_value())
+  division = scaled.div_rem_floor(whole.big_value()) else panic("the whole isn't zero")
+  division.quotient.to_i128() else panic("a share is no more than the amount")
+}
+
+// A small number times a determinant of small numbers is at most 2^124, which fits in an i128.
+fn is_small(n: i128) -> Bool { -(1 << 41) <= n <= 1 << 41 }
+
+fn Determinant.has_small_terms(self) -> Bool {
+  is_small(@a) and is_small(@b) and is_small(@c) and is_small(@d)
+}
+
+fn Determinant.small_value(self) -> i128 { @a * @b - @c * @d }
+
+fn Determinant.big_value(self) -> Integer { big_product(@a, @b).sub(big_product(@c, @d)) }

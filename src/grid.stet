@@ -4,7 +4,7 @@
 // low y sides but not the other two, so every point of the plane is in exactly one. The sides fall
 // between two integers if the spacing is odd, so this module counts in halves of a unit.
 
-import ./exact
+import ./exact { Determinant }
 import ./geometry { Line, Point, Rect }
 
 pub type Spacing = Int where it >= 1
@@ -16,9 +16,24 @@ pub fn Grid.snap(self, point: Point) -> Point? {
   Point { x: try @round_halves(2 * i128(point.x)), y: try @round_halves(2 * i128(point.y)) }
 }
 
+// Returns the center of the square in which two lines cross, or none if that doesn't fit in an Int.
+pub fn Grid.snap_crossing(self, line: Line, other: Line) -> Point? {
+  require line.crosses(other)
+
+  // The crossing is `part / whole` of the way along `line`.
+  gap = Line { from: line.from, to: other.from }
+  part = Determinant { a: gap.dx(), b: other.dy(), c: gap.dy(), d: other.dx() }
+  whole = Determinant { a: line.dx(), b: other.dy(), c: line.dy(), d: other.dx() }
+
+  // Rounding down to a half never leaves a square, since its sides are on halves.
+  x_halves = 2 * i128(line.from.x) + exact.share(2 * line.dx(), part, whole)
+  y_halves = 2 * i128(line.from.y) + exact.share(2 * line.dy(), part, whole)
+  Point { x: try @round_halves(x_halves), y: try @round_halves(y_halves) }
+}
+
 // Returns the multiple of the spacing that's nearest to `halves / 2`, or none if it doesn't fit in
 // an Int. A tie rounds up.
-pub fn Grid.round_halves(self, halves: i128) -> Int? {
+fn Grid.round_halves(self, halves: i128) -> Int? {
   Int.of((halves + @spacing).floor_div(2 * i128(@spacing)) * @spacing)
 }
 

@@ -35,3 +35,26 @@ test "a line passes a block if it passes any of its squares" {
   expect tens.passes(line(30, 19, 39, 10), block)
   expect not tens.passes(line(30, 20, 40, 10), block)
 }
+
+test "a crossing between integers goes to the nearest grid point, and a tie rounds up" {
+  ones = Grid { spacing: 1 }
+  expect ones.snap_crossing(line(0, 0, 1, 1), line(0, 1, 1, 0)) == point(1, 1)
+  expect ones.snap_crossing(line(0, 0, -1, -1), line(0, -1, -1, 0)) == point(0, 0)
+  expect ones.snap_crossing(line(0, 0, 2, 1), line(0, 1, 1, 0)) == point(1, 0)
+}
+
+test "a crossing that's a hair short of a square's side stays in its own square" {
+  // These cross at x = 5 * reach / (reach + 1). The sizes are on both sides of each change of
+  // width.
+  reach = (1 << each(3..=62)) - each(0, 1)
+  expect tens.snap_crossing(line(0, -reach, 5, 1), line(-reach, 0, reach, 0)) == point(0, 0)
+  expect tens.snap_crossing(line(-reach, 0, reach, 0), line(0, -reach, 5, 1)) == point(0, 0)
+  expect tens.snap_crossing(line(-reach, 0, reach, 0), line(0, -reach, -5, 1)) == point(0, 0)
+}
+
+test "the diagonals of the whole plane cross at (-1/2, -1/2)" {
+  (low, high) = (Int.min_value(), Int.max_value())
+  crossing =
+    Grid { spacing: 1 }.snap_crossing(line(low, low, high, high), line(low, high, high, low))
+  expect crossing == point(0, 0)
+}
