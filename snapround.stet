@@ -1,7 +1,53 @@
 // Rounds a drawing's segments onto a coarser grid, without creating a new crossing.
+//
+// The grid's points are the multiples of its spacing, and each is the center of a square. A square
+// is hot if it holds an endpoint or a crossing, and each segment is bent through the centers of the
+// hot squares that it passes.
 
 pub module
 
-import ./src/geometry
+import ./src/geometry { Line }
+import ./src/grid { Grid, Spacing }
+import ./src/routes
 
+// A point with Int fields `x` and `y`, which `Point(x, y)` makes.
 pub type Point = geometry.Point
+
+// A straight piece of a drawing. Segments may share a label, and the two ends may be equal.
+pub data Segment { label: Text, from: Point, to: Point }
+
+pub fn Segment.new(take label: Text, from: Point, to: Point) -> Segment {
+  Segment { label, from, to }
+}
+
+fn Segment.line(self) -> Line { Line { from: @from, to: @to } }
+
+// A drawing on the grid. Its coordinates are in the same units as the segments'.
+pub data Rounded {
+  // For each segment, the grid points that it now goes through, from its `from` to its `to`.
+  paths: List<List<Point>>,
+}
+
+pub type Problem =
+  // This spacing is zero or negative.
+  | bad_spacing(Int)
+  // The segment at this index has an end whose nearest grid point doesn't fit in an Int.
+  | out_of_range(Int)
+
+Problem is Shown {
+  fn text(self) -> Text {
+    match self {
+      :bad_spacing(spacing) => "the grid's spacing has to be at least 1, and is {spacing}"
+      :out_of_range(index) => "the segment at index {index} rounds to a point outside Int's range"
+    }
+  }
+}
+
+// Rounds the segments onto the grid whose points are the multiples of `spacing`.
+pub fn round(segments: [Segment], spacing: Int) -> Rounded fails Problem {
+  grid = Grid { spacing: Spacing.of(spacing) else fail :bad_spacing(spacing) }
+  lines = segments.map(segment => segment.line())
+  if lines.find_where(line => not grid.can_snap(line)) is some(index) { fail :out_of_range(index) }
+
+  Rounded { paths: routes.paths(grid, lines) }
+}

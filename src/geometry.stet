@@ -7,6 +7,8 @@ pub data Point { x: Int, y: Int }
 // Points are ordered by x, and then by y.
 pub Point is Ordered
 
+pub fn Point.new(x: Int, y: Int) -> Point { Point { x, y } }
+
 // The points from `from` to `to`, including both. The two may be equal.
 pub data Line { from: Point, to: Point }
 
@@ -30,3 +32,13 @@ pub fn Line.side_of(self, point: Point) -> Int {
 pub fn Line.crosses(self, other: Line) -> Bool { @separates(other) and other.separates(self) }
 
 fn Line.separates(self, other: Line) -> Bool { @side_of(other.from) * @side_of(other.to) < 0 }
+
+// Orders the squares that this line passes by when it reaches them. Neither coordinate ever turns
+// back along a line, so their centers are enough.
+pub fn Line.reaches_first(self, a: Point, b: Point) -> Bool {
+  if a.x != b.x {
+    return if @from.x <= @to.x { a.x < b.x } else { a.x > b.x }
+  }
+
+  if @from.y <= @to.y { a.y < b.y } else { a.y > b.y }
+}

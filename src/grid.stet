@@ -16,6 +16,11 @@ pub fn Grid.snap(self, point: Point) -> Point? {
   Point { x: try @round_halves(2 * i128(point.x)), y: try @round_halves(2 * i128(point.y)) }
 }
 
+// Whether both ends can be snapped. Then so can every point between them.
+pub fn Grid.can_snap(self, line: Line) -> Bool {
+  @snap(line.from) is not none and @snap(line.to) is not none
+}
+
 // Returns the center of the square in which two lines cross, or none if that doesn't fit in an Int.
 pub fn Grid.snap_crossing(self, line: Line, other: Line) -> Point? {
   require line.crosses(other)

@@ -1,0 +1,39 @@
+// Drawings that are small enough to work out by hand.
+
+import snapround { Point, Segment }
+
+fn segment(label: Str, x1: Int, y1: Int, x2: Int, y2: Int) -> Segment {
+  Segment(label, Point(x1, y1), Point(x2, y2))
+}
+
+test "a line bends through a corner that rounding would push across it" {
+  // The corner is just above the road. Alone, the road would round to a line above (50, 0).
+  drawing = [segment("road", 0, -4, 100, 6), segment("wall", 50, 2, 50, 40)]
+  expect snapround.round(drawing, 10).paths
+    == [[Point(0, 0), Point(50, 0), Point(100, 10)], [Point(50, 0), Point(50, 40)]]
+}
+
+test "segments that cross share a vertex" {
+  drawing = [segment("a", 0, 0, 43, 41), segment("b", 41, 0, 0, 44)]
+  expect snapround.round(drawing, 10).paths
+    == [[Point(0, 0), Point(20, 20), Point(40, 40)], [Point(40, 0), Point(20, 20), Point(0, 40)]]
+}
+
+test "a steep segment visits each column's squares in its own direction" {
+  drawing = [segment("a", 2, 40, 8, 0), segment("b", 0, 30, 10, 10)]
+  expect snapround.round(drawing, 10).paths[0]
+    == [Point(0, 40), Point(0, 30), Point(10, 20), Point(10, 10), Point(10, 0)]
+}
+
+test "an empty drawing stays empty" { expect snapround.round([], 10).paths.is_empty() }
+
+test "a spacing below 1 is refused" {
+  spacing = each(0, -10, Int.min_value())
+  expect snapround.round([], spacing) fails :bad_spacing(_)
+}
+
+test "a segment that would round out of Int's range is named" {
+  drawing = [segment("near", 0, 0, 5, 5), segment("far", 0, 0, Int.max_value(), 0)]
+  expect snapround.round(drawing, 10) fails :out_of_range(1)
+  expect snapround.round(drawing, 7).paths[1].last() == Point(Int.max_value(), 0)
+}
