@@ -24,9 +24,23 @@ fn Segment.line(self) -> Line { Line { from: @from, to: @to } }
 
 // A drawing on the grid. Its coordinates are in the same units as the segments'.
 pub data Rounded {
+  // In the order that the segments first reach them. Edges meet only at their ends.
+  edges: List<Edge>,
+  // The segments that shrank to a point, in their own order.
+  collapsed: List<Collapsed>,
   // For each segment, the grid points that it now goes through, from its `from` to its `to`.
   paths: List<List<Point>>,
 }
+
+// A piece that one or more segments run along. `from < to`, comparing x and then y.
+pub data Edge { from: Point, to: Point, originals: List<Original> }
+
+// A segment on an edge. `index` is its position among the segments, and `is_reversed` says that it
+// runs from the edge's `to` to its `from`.
+pub data Original { index: Int, label: Text, is_reversed: Bool }
+
+// A segment that lies within one square, and the center of that square.
+pub data Collapsed { index: Int, label: Text, at: Point }
 
 pub type Problem =
   // This spacing is zero or negative.
@@ -49,5 +63,43 @@ pub fn round(segments: [Segment], spacing: Int) -> Rounded fails Problem {
   lines = segments.map(segment => segment.line())
   if lines.find_where(line => not grid.can_snap(line)) is some(index) { fail :out_of_range(index) }
 
-  Rounded { paths: routes.paths(grid, lines) }
+  paths = routes.paths(grid, lines)
+  Rounded { edges: shared_edges(segments, paths), collapsed: collapses(segments, paths), paths }
+}
+
+// Makes one edge of all the steps between the same two points.
+fn shared_edges(segments: [Segment], paths: [List<Point>]) -> List<Edge> {
+  require paths.size == segments.size
+
+  var edges = List<Edge>(), positions = Map<Line, Int>()
+  for index, path in paths {
+    for step in 1..path.size {
+      (start, end) = (path[step - 1], path[step])
+      is_reversed = end < start
+      (from, to) = if is_reversed { (end, start) } else { (start, end) }
+      original = Original { index, label: segments[index].label, is_reversed }
+
+      position = positions.get_or_insert(Line { from, to }, edges.size)
+      if position == edges.size {
+        edges.push(Edge { from, to, originals: [original] })
+      } else {
+        edges[position].originals.push(original)
+      }
+    }
+  }
+
+  edges
+}
+
+fn collapses(segments: [Segment], paths: [List<Point>]) -> List<Collapsed> {
+  require paths.size == segments.size
+
+  var collapsed = List<Collapsed>()
+  for index, path in paths {
+    if path is [at] {
+      collapsed.push(Collapsed { index, label: segments[index].label, at })
+    }
+  }
+
+  collapsed
 }

@@ -1,6 +1,6 @@
 // Drawings that are small enough to work out by hand.
 
-import snapround { Point, Segment }
+import snapround { Collapsed, Edge, Original, Point, Rounded, Segment }
 
 fn segment(label: Str, x1: Int, y1: Int, x2: Int, y2: Int) -> Segment {
   Segment(label, Point(x1, y1), Point(x2, y2))
@@ -25,7 +25,38 @@ test "a steep segment visits each column's squares in its own direction" {
     == [Point(0, 40), Point(0, 30), Point(10, 20), Point(10, 10), Point(10, 0)]
 }
 
-test "an empty drawing stays empty" { expect snapround.round([], 10).paths.is_empty() }
+test "segments that fall together share an edge, which says which way each runs" {
+  drawing = [segment("bank", 20, 2, 0, 1), segment("bank", 1, -3, 38, -2)]
+  first = Original { index: 0, label: "bank", is_reversed: true }
+  second = Original { index: 1, label: "bank", is_reversed: false }
+  expect snapround.round(drawing, 10).edges == [
+    Edge { from: Point(0, 0), to: Point(20, 0), originals: [first, second] },
+    Edge { from: Point(20, 0), to: Point(40, 0), originals: [second] },
+  ]
+}
+
+test "a segment within one square collapses, and still bends its neighbors" {
+  drawing = [
+    segment("road", 0, 0, 40, 10),
+    segment("speck", 18, 7, 22, 9),
+    segment("dot", 71, 0, 71, 0),
+  ]
+  rounded = snapround.round(drawing, 10)
+  expect rounded.paths[0] == [Point(0, 0), Point(20, 10), Point(40, 10)]
+  expect rounded.collapsed == [
+    Collapsed { index: 1, label: "speck", at: Point(20, 10) },
+    Collapsed { index: 2, label: "dot", at: Point(70, 0) },
+  ]
+}
+
+test "a short segment across a square's side doesn't collapse" {
+  rounded = snapround.round([segment("short", 4, 0, 5, 0)], 10)
+  expect rounded.collapsed.is_empty() and rounded.paths == [[Point(0, 0), Point(10, 0)]]
+}
+
+test "an empty drawing stays empty" {
+  expect snapround.round([], 10) == Rounded { edges: [], collapsed: [], paths: [] }
+}
 
 test "a spacing below 1 is refused" {
   spacing = each(0, -10, Int.min_value())
