@@ -1,0 +1,43 @@
+// The package gives the model's paths.
+
+import snapround { Segment }
+import ./drawings { Fine }
+import ./model
+
+fn expect_agreement(segments: [Segment], spacing: Int) {
+  if model.paths(segments, spacing) is some(paths) {
+    expect snapround.round(segments, spacing).paths == paths
+  } else {
+    expect snapround.round(segments, spacing) fails :out_of_range(_)
+  }
+}
+
+test "crowded drawings" (seed: Int, spacing: Fine) {
+  expect_agreement(drawings.scattered(seed, 5, 8), spacing)
+}
+
+type Positive = Int where it >= 1
+
+test "any coordinates and any spacing" (ends: [(Int, Int, Int, Int); 3], spacing: Positive) {
+  expect_agreement(drawings.labeled(ends), spacing)
+}
+
+test "drawings of every magnitude, on a fine grid and a coarse one" {
+  bits = each(3..=62)
+  spacing = each(1, (1 << (bits - 2)) - 1)
+  expect_agreement(drawings.scattered(bits, 5, (1 << bits) - 1), spacing)
+}
+
+test "ties are still exact when a crowded drawing is blown up" (seed: Int, spacing: Fine) {
+  scale = (1 << 59) + 1
+  ends = drawings.scattered(seed, 4, 8).map(
+    segment => (
+      segment.from.x * scale,
+      segment.from.y * scale,
+      segment.to.x * scale,
+      segment.to.y * scale,
+    )
+  )
+
+  expect_agreement(drawings.labeled(ends), spacing * scale)
+}
