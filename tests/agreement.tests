@@ -41,3 +41,8 @@ test "ties are still exact when a crowded drawing is blown up" (seed: Int, spaci
 
   expect_agreement(drawings.labeled(ends), spacing * scale)
 }
+
+test "drawings that fill several levels of the tree" {
+  (count, reach, spacing) = each((70, 6, 1), (70, 12, 2), (40, 300, 7), (25, 1 << 61, 1 << 57))
+  expect_agreement(drawings.scattered(count, count, reach), spacing)
+}

@@ -1,0 +1,50 @@
+import random
+import ./shapes { line }
+
+// The same job with no tree, which tries every pair.
+fn plain_paths(grid: Grid, lines: [Line]) -> List<List<Point>> {
+  var found = List<Point?>()
+  for at, one in lines {
+    found.push(grid.snap(one.from))
+    found.push(grid.snap(one.to))
+    for other in lines[..at] {
+      if one.crosses(other) { found.push(grid.snap_crossing(one, other)) }
+    }
+  }
+
+  centers = Set.of(found.map(center => center else panic("these lines are small"))).keys()
+  lines.map(one => {
+    var passed = centers.filter(center => grid.passes(one, Rect.at(center)))
+    passed.sort_with((a, b) => one.reaches_first(a, b))
+    passed
+  })
+}
+
+test "the trees miss nothing among long, short and upright lines" (seed: Int) {
+  var rng = random.new(seed)
+  lines = List.filled_by(120, _ => {
+    (x, y) = (rng.between(-60, 60), rng.between(-60, 60))
+    (width, height) = (rng.below(4).pow(3), rng.below(4).pow(3))
+    line(x, y, x + rng.between(-width, width), y + rng.between(-height, height))
+  })
+
+  grid = Grid { spacing: rng.between(1, 6) }
+  expect paths(grid, lines) == plain_paths(grid, lines)
+}
+
+test "more copies of a line than fit in a leaf" {
+  lines = List.filled(100, line(0, 0, 40, 40)) + List.filled(100, line(0, 40, 40, 0))
+  grid = Grid { spacing: 10 }
+  expect paths(grid, lines) == plain_paths(grid, lines)
+}
+
+test "lines that make the tree as deep as it gets" {
+  var lines = List.filled(20, line(0, 0, 0, 0))
+  for bits in 0..62 {
+    far = 1 << bits
+    lines.extend([line(far, 0, 0, 0), line(0, far, 0, 0), line(0, 0, far, 0), line(0, 0, 0, far)])
+  }
+
+  grid = Grid { spacing: 1 }
+  expect paths(grid, lines) == plain_paths(grid, lines)
+}

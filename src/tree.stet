@@ -1,0 +1,88 @@
+// A tree of lines, for finding a few of them without looking at them all.
+//
+// It's a k-d tree on the four coordinates of a line's ends. Bounding the two ends separately keeps
+// long diagonals apart, where one box around each would overlap all the others.
+
+import ./geometry { Line, Point, Rect }
+
+const leaf_size = 16
+
+// What's true of each line in a part of the tree.
+pub data Bounds { starts: Rect, ends: Rect, least_extent: i128 }
+
+// A rectangle that holds the whole of each line.
+pub fn Bounds.rect(self) -> Rect { @starts.joined(@ends) }
+
+// A leaf has only lines, and a branch has only children.
+pub type Tree { bounds: Bounds, lines: List<Line>, children: List<Tree> }
+
+pub fn Tree.new(take lines: List<Line>) -> Tree {
+  bounds = bounds_of(lines)
+  axis = bounds.widest_axis()
+  (low, high) = bounds.range(axis)
+  if lines.size <= leaf_size or low >= high { return Tree { bounds, lines, children: [] } }
+
+  // Each level halves one of four 64-bit ranges, so there are at most 256 below the root.
+  middle = Int((i128(low) + high).floor_div(2))
+  lower = lines.filter(line => axis.of(line) <= middle)
+  lines.retain(line => axis.of(line) > middle)
+  Tree { bounds, lines: [], children: [Tree.new(lower), Tree.new(lines)] }
+}
+
+// Adds to `found` the lines of each leaf that `may_match` doesn't rule out.
+pub fn Tree.gather(self, edit found: List<Line>, may_match: pure fn(Bounds) -> Bool) {
+  if not may_match(@bounds) { return }
+  found.extend(@lines)
+  for child in @children { child.gather(edit found, may_match) }
+}
+
+fn bounds_of(lines: [Line]) -> Bounds {
+  // This holds no point, and joining it to a rectangle changes nothing.
+  nowhere = Rect {
+    low: Point(Int.max_value(), Int.max_value()),
+    high: Point(Int.min_value(), Int.min_value()),
+  }
+
+  var bounds = Bounds { starts: nowhere, ends: nowhere, least_extent: i128.max_value() }
+  for line in lines {
+    bounds = Bounds {
+      starts: bounds.starts.joined(Rect.at(line.from)),
+      ends: bounds.ends.joined(Rect.at(line.to)),
+      least_extent: min(bounds.least_extent, line.extent()),
+    }
+  }
+
+  bounds
+}
+
+type Axis = from_x | from_y | to_x | to_y
+
+fn Axis.of(self, line: Line) -> Int {
+  match self {
+    :from_x => line.from.x
+    :from_y => line.from.y
+    :to_x => line.to.x
+    :to_y => line.to.y
+  }
+}
+
+fn Bounds.range(self, axis: Axis) -> (Int, Int) {
+  (
+    axis.of(Line { from: @starts.low, to: @ends.low }),
+    axis.of(Line { from: @starts.high, to: @ends.high }),
+  )
+}
+
+fn Bounds.width(self, axis: Axis) -> i128 {
+  (low, high) = @range(axis)
+  i128(high) - low
+}
+
+fn Bounds.widest_axis(self) -> Axis {
+  var widest = Axis.from_x
+  for axis in Axis.all {
+    if @width(axis) > @width(widest) { widest = axis }
+  }
+
+  widest
+}
