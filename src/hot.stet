@@ -7,22 +7,27 @@ import ./tree { Bounds, Tree }
 // Returns the center of each hot square, once. Lines that touch or overlap need no search, since
 // they start and stop doing so at endpoints.
 pub fn centers(grid: Grid, lines: [Line]) -> List<Point> {
-  tree = Tree(lines)
-  var hot = Set<Point>(), nearby = List<Line>()
+  all = Tree.new(copy lines)
+  var hot = Set<Point>()
   for line in lines {
     hot.add(grid.snap(line.from) else panic("the caller checked that each end can be snapped"))
     hot.add(grid.snap(line.to) else panic("the caller checked that each end can be snapped"))
-
-    nearby.clear()
-    tree.gather(edit nearby, bounds => may_cross_shorter(line, bounds))
-    for other in nearby {
-      if other.extent() <= line.extent() and line.crosses(other) {
-        hot.add(grid.snap_crossing(line, other) else panic("a crossing is between two ends"))
-      }
-    }
+    add_crossings(edit hot, grid, line, all)
   }
 
   hot.keys()
+}
+
+// Adds the squares in which the line crosses those in the tree that are no longer than itself.
+fn add_crossings(edit hot: Set<Point>, grid: Grid, line: Line, others: Tree) {
+  if not may_cross_shorter(line, others.bounds) { return }
+  for other in others.lines {
+    if other.extent() <= line.extent() and line.crosses(other) {
+      hot.add(grid.snap_crossing(line, other) else panic("a crossing is between two ends"))
+    }
+  }
+
+  for child in others.children { add_crossings(edit hot, grid, line, child) }
 }
 
 // Whether the line may cross one within these bounds that's no longer than itself. It's left to the

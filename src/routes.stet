@@ -13,10 +13,18 @@ pub fn paths(grid: Grid, lines: [Line]) -> List<List<Point>> {
 }
 
 fn path(grid: Grid, centers: Tree, line: Line) -> List<Point> {
-  var nearby = List<Line>()
-  centers.gather(edit nearby, bounds => grid.passes(line, bounds.starts))
-
-  var passed = nearby.map(dot => dot.from).filter(center => grid.passes(line, Rect.at(center)))
+  var passed = List<Point>()
+  add_passed(edit passed, grid, line, centers)
   passed.sort_with((a, b) => line.reaches_first(a, b))
   passed
+}
+
+// Adds the centers in the tree whose squares the line passes.
+fn add_passed(edit passed: List<Point>, grid: Grid, line: Line, centers: Tree) {
+  if not grid.passes(line, centers.bounds.starts) { return }
+  for dot in centers.lines {
+    if grid.passes(line, Rect.at(dot.from)) { passed.push(dot.from) }
+  }
+
+  for child in centers.children { add_passed(edit passed, grid, line, child) }
 }

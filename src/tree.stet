@@ -14,7 +14,11 @@ pub data Bounds { starts: Rect, ends: Rect, least_extent: i128 }
 pub fn Bounds.rect(self) -> Rect { @starts.joined(@ends) }
 
 // A leaf has only lines, and a branch has only children.
-pub type Tree { bounds: Bounds, lines: List<Line>, children: List<Tree> }
+pub type Tree {
+  pub readonly bounds: Bounds,
+  pub readonly lines: List<Line>,
+  pub readonly children: List<Tree>,
+}
 
 pub fn Tree.new(take lines: List<Line>) -> Tree {
   bounds = bounds_of(lines)
@@ -27,13 +31,6 @@ pub fn Tree.new(take lines: List<Line>) -> Tree {
   lower = lines.filter(line => axis.of(line) <= middle)
   lines.retain(line => axis.of(line) > middle)
   Tree { bounds, lines: [], children: [Tree.new(lower), Tree.new(lines)] }
-}
-
-// Adds to `found` the lines of each leaf that `may_match` doesn't rule out.
-pub fn Tree.gather(self, edit found: List<Line>, may_match: pure fn(Bounds) -> Bool) {
-  if not may_match(@bounds) { return }
-  found.extend(@lines)
-  for child in @children { child.gather(edit found, may_match) }
 }
 
 fn bounds_of(lines: [Line]) -> Bounds {
