@@ -7,6 +7,8 @@ import big { Integer }
 
 // The sign of a * b - c * d.
 pub fn compare_products(a: i128, b: i128, c: i128, d: i128) -> Int {
+  claim result == if a * b < c * d { -1 } else if a * b == c * d { 0 } else { 1 }
+
   if fits_int(a) and fits_int(b) and fits_int(c) and fits_int(d) {
     left = i128(Int(a)) * Int(b)
     right = i128(Int(c)) * Int(d)
@@ -18,13 +20,27 @@ pub fn compare_products(a: i128, b: i128, c: i128, d: i128) -> Int {
 
 fn fits_int(n: i128) -> Bool { Int.min_value() <= n <= Int.max_value() }
 
-fn big_product(a: i128, b: i128) -> Integer { Integer.from_i128(a).mul(Integer.from_i128(b)) }
+fn big_product(a: i128, b: i128) -> Integer {
+  claim result.value() == a * b
+
+  Integer.from_i128(a).mul(Integer.from_i128(b))
+}
 
 // Stands for a * b - c * d, which may be too large to store.
 pub data Determinant { a: i128, b: i128, c: i128, d: i128 }
 
-// Returns `amount * part / whole`, rounded down. `part / whole` has to be from 0 to 1.
+pub spec fn Determinant.value(self) -> Int { @a * @b - @c * @d }
+
+// Returns `amount * part / whole`, rounded down.
 pub fn share(amount: i128, part: Determinant, whole: Determinant) -> i128 {
+  spec top = part.value()
+  spec bottom = whole.value()
+
+  proved require 0 < top < bottom or bottom < top < 0
+  claim if bottom > 0 { result * bottom <= amount * top < (result + 1) * bottom }
+  claim if bottom < 0 { result * bottom >= amount * top > (result + 1) * bottom }
+  claim min(amount, 0) <= result <= max(amount, 0)
+
   if is_small(amount) and part.has_small_terms() and whole.has_small_terms() {
     return (amount * part.small_value()).floor_div(whole.small_value())
   }
@@ -41,6 +57,15 @@ fn Determinant.has_small_terms(self) -> Bool {
   is_small(@a) and is_small(@b) and is_small(@c) and is_small(@d)
 }
 
-fn Determinant.small_value(self) -> i128 { @a * @b - @c * @d }
+fn Determinant.small_value(self) -> i128 {
+  proved require @has_small_terms()
+  claim result == @value() and -(1 << 83) <= result <= 1 << 83
 
-fn Determinant.big_value(self) -> Integer { big_product(@a, @b).sub(big_product(@c, @d)) }
+  @a * @b - @c * @d
+}
+
+fn Determinant.big_value(self) -> Integer {
+  claim result.value() == @value()
+
+  big_product(@a, @b).sub(big_product(@c, @d))
+}

@@ -4,16 +4,23 @@
 // low y sides but not the other two, so every point of the plane is in exactly one. The sides fall
 // between two integers if the spacing is odd, so this module counts in halves of a unit.
 
+part proofs/grid
+
 import ./exact { Determinant }
-import ./geometry { Line, Point, Rect }
+import ./geometry { Fraction, Line, Point, Rect, Spot, are_crossing, crossing, spot_at }
 
 pub type Spacing = Int where it >= 1
+
+// Twice a coordinate, or twice a number between two coordinates.
+type Halves = i128 where -0x1_0000_0000_0000_0000 <= it < 0x1_0000_0000_0000_0000
 
 pub data Grid { spacing: Spacing }
 
 // Returns the center of the point's square, or none if that doesn't fit in an Int.
 pub fn Grid.snap(self, point: Point) -> Point? {
-  Point { x: try @round_halves(2 * i128(point.x)), y: try @round_halves(2 * i128(point.y)) }
+  claim every center: Point { (result == center) == @rounds(spot_at(point), center) }
+
+  @snap_halves(2 * i128(point.x), 2 * i128(point.y))
 }
 
 // Whether both ends can be snapped. Then so can every point between them.
@@ -23,7 +30,8 @@ pub fn Grid.can_snap(self, line: Line) -> Bool {
 
 // Returns the center of the square in which two lines cross, or none if that doesn't fit in an Int.
 pub fn Grid.snap_crossing(self, line: Line, other: Line) -> Point? {
-  require line.crosses(other)
+  proved require are_crossing(line, other)
+  claim every center: Point { (result == center) == @rounds(crossing(line, other), center) }
 
   // The crossing is `part / whole` of the way along `line`.
   gap = Line { from: line.from, to: other.from }
@@ -33,19 +41,61 @@ pub fn Grid.snap_crossing(self, line: Line, other: Line) -> Point? {
   // Rounding down to a half never leaves a square, since its sides are on halves.
   x_halves = 2 * i128(line.from.x) + exact.share(2 * line.dx(), part, whole)
   y_halves = 2 * i128(line.from.y) + exact.share(2 * line.dy(), part, whole)
-  Point { x: try @round_halves(x_halves), y: try @round_halves(y_halves) }
+  spec spot = crossing(line, other)
+  prove spot.scale > 0
+  prove x_halves * spot.scale <= 2 * spot.x < (x_halves + 1) * spot.scale
+  prove y_halves * spot.scale <= 2 * spot.y < (y_halves + 1) * spot.scale
+  prove every center: Point {
+    @covers(Rect.at(center), spot)
+      == @covers(Rect.at(center), Spot { x: x_halves, y: y_halves, scale: 2 })
+  } by {
+    halves_suffice(self, x_halves, spot.x, spot.scale, center.x)
+    halves_suffice(self, y_halves, spot.y, spot.scale, center.y)
+  }
+
+  @snap_halves(x_halves, y_halves)
+}
+
+fn Grid.snap_halves(self, x: Halves, y: Halves) -> Point? {
+  claim every center: Point {
+    (result == center) == @rounds(Spot { x, y, scale: 2 }, center)
+  }
+
+  Point { x: try @round_halves(x), y: try @round_halves(y) }
 }
 
 // Returns the multiple of the spacing that's nearest to `halves / 2`, or none if it doesn't fit in
 // an Int. A tie rounds up.
-fn Grid.round_halves(self, halves: i128) -> Int? {
+fn Grid.round_halves(self, halves: Halves) -> Int? {
+  claim every n: Int {
+    (result == n) == (n % @spacing == 0 and 2 * n - @spacing <= halves < 2 * n + @spacing)
+  }
+
   Int.of((halves + @spacing).floor_div(2 * i128(@spacing)) * @spacing)
 }
 
 // Whether any point of the line is in the block of squares that are centered in `centers`.
 pub fn Grid.passes(self, line: Line, centers: Rect) -> Bool {
+  claim if centers.holds(centers.low) and result { @meets(line, centers) }
+  claim if @meets(line, centers) { result }
+
   x = @passage(line.from.x, line.to.x, centers.low.x, centers.high.x)
   y = @passage(line.from.y, line.to.y, centers.low.y, centers.high.y)
+  prove every t: Fraction {
+    @covers(centers, line.at(t)) == (x.includes(t) and y.includes(t))
+  }
+
+  prove every t: Fraction {
+    if t.is_from_0_to_1() and @covers(centers, line.at(t)) { coincide(x, y) }
+  } by {
+    shared_time_coincides(x, y, t)
+  }
+
+  prove if centers.holds(centers.low) and coincide(x, y) { @meets(line, centers) } by {
+    coinciding_shares_time(x, y)
+    meets_at(self, line, centers, shared_time(x, y))
+  }
+
   if not x.happens() or not y.happens() { return false }
 
   // A line that doesn't move along one axis is in that band all the way.
@@ -59,6 +109,11 @@ pub fn Grid.passes(self, line: Line, centers: Rect) -> Bool {
 type Passage { enter: i128, leave: i128, length: i128, is_rising: Bool }
 
 fn Grid.passage(self, from: Int, to: Int, low: Int, high: Int) -> Passage {
+  claim result.is_proper() and if low <= high { result.enter < result.leave }
+  claim every t: Fraction {
+    result.includes(t) == @band_holds(low, high, from * t.bottom + (to - from) * t.top, t.bottom)
+  }
+
   low_side = 2 * (i128(low) - from) - @spacing
   high_side = 2 * (i128(high) - from) + @spacing
   change = 2 * (i128(to) - from)
@@ -76,6 +131,33 @@ fn Passage.happens(self) -> Bool {
 
 // Whether the line is in this band before it's out of the other.
 fn Passage.starts_before_end_of(self, other: Passage) -> Bool {
+  claim result == @starts_in_time_for(other)
+
   order = exact.compare_products(@enter, other.length, other.leave, @length)
   order < 0 or (order == 0 and @is_rising and not other.is_rising)
+}
+
+// Claims are written in the terms below.
+
+pub spec fn Grid.has(self, point: Point) -> Bool {
+  point.x % @spacing == 0 and point.y % @spacing == 0
+}
+
+// Whether the spot is in the block of squares that are centered in `centers`.
+pub spec fn Grid.covers(self, centers: Rect, spot: Spot) -> Bool {
+  @band_holds(centers.low.x, centers.high.x, spot.x, spot.scale)
+    and @band_holds(centers.low.y, centers.high.y, spot.y, spot.scale)
+}
+
+pub spec fn Grid.band_holds(self, low: Int, high: Int, value: Int, scale: Int) -> Bool {
+  (2 * low - @spacing) * scale <= 2 * value < (2 * high + @spacing) * scale
+}
+
+// Whether the spot is in the square of the grid point `center`.
+pub spec fn Grid.rounds(self, spot: Spot, center: Point) -> Bool {
+  @has(center) and @covers(Rect.at(center), spot)
+}
+
+pub spec fn Grid.meets(self, line: Line, centers: Rect) -> Bool {
+  any t: Fraction { t.is_from_0_to_1() and @covers(centers, line.at(t)) }
 }

@@ -22,9 +22,9 @@ pub fn centers(grid: Grid, lines: [Line]) -> List<Point> {
 fn add_crossings(edit hot: Set<Point>, grid: Grid, line: Line, others: Tree) {
   if not may_cross_shorter(line, others.bounds) { return }
   for other in others.lines {
-    if other.extent() <= line.extent() and line.crosses(other) {
-      hot.add(grid.snap_crossing(line, other) else panic("a crossing is between two ends"))
-    }
+    if other.extent() > line.extent() or not line.crosses(other) { continue }
+    center = grid.snap_crossing(line, other) else panic("a crossing is between two ends")
+    hot.add(center)
   }
 
   for child in others.children { add_crossings(edit hot, grid, line, child) }
