@@ -7,12 +7,31 @@ import ./tree { Tree }
 
 // Returns a path for each line: the centers of the hot squares that it passes, in order.
 pub fn paths(grid: Grid, lines: [Line]) -> List<List<Point>> {
-  // The tree holds each center as a line of no length.
-  centers = Tree(hot.centers(grid, lines).map(center => Line { from: center, to: center }))
+  claim result.size == lines.size
+  claim every at, line in lines { is_path(grid, lines, line, result[at]) }
+
+  centers = tree_of_dots(hot.centers(grid, lines))
   lines.map(line => path(grid, centers, line))
 }
 
+// A tree holds a point as a line of no length.
+fn dot_at(center: Point) -> Line { Line { from: center, to: center } }
+
+fn tree_of_dots(centers: [Point]) -> Tree {
+  claim holds_only_dots(result)
+  claim every center: Point { result.copies(dot_at(center)) == centers.count_of(center) }
+
+  Tree(centers.map(dot_at))
+}
+
 fn path(grid: Grid, centers: Tree, line: Line) -> List<Point> {
+  proved require holds_only_dots(centers)
+  claim every center: Point {
+    result.count_of(center) == passed_copies(grid, line, centers, center)
+  }
+
+  claim is_in_order(line, result)
+
   var passed = List<Point>()
   add_passed(edit passed, grid, line, centers)
   passed.sort_with((a, b) => line.reaches_first(a, b))
@@ -21,10 +40,67 @@ fn path(grid: Grid, centers: Tree, line: Line) -> List<Point> {
 
 // Adds the centers in the tree whose squares the line passes.
 fn add_passed(edit passed: List<Point>, grid: Grid, line: Line, centers: Tree) {
+  proved require holds_only_dots(centers)
+  claim every center: Point {
+    passed.count_of(center)
+      == (old passed).count_of(center) + passed_copies(grid, line, centers, center)
+  }
+
   if not grid.passes(line, centers.bounds.starts) { return }
-  for dot in centers.lines {
+  for at, dot in centers.lines {
+    invariant every center: Point {
+      passed.count_of(center)
+        == (old passed).count_of(center)
+          + if grid.meets(line, Rect.at(center)) {
+            centers.lines[..at].count_of(dot_at(center))
+          } else {
+            0
+          }
+    }
+
+    prove centers.copies(dot) > 0
+    prove dot == dot_at(dot.from)
     if grid.passes(line, Rect.at(dot.from)) { passed.push(dot.from) }
   }
 
-  for child in centers.children { add_passed(edit passed, grid, line, child) }
+  spec before = passed
+  for at, child in centers.children {
+    invariant every center: Point {
+      passed.count_of(center)
+        == before.count_of(center)
+          + if grid.meets(line, Rect.at(center)) {
+            centers.children[..at].sum(done => done.copies(dot_at(center)))
+          } else {
+            0
+          }
+    }
+
+    add_passed(edit passed, grid, line, child)
+  }
+}
+
+// Claims are written in the terms below.
+
+// Whether the path has each hot square that the line meets, once and in order, and nothing else.
+pub spec fn is_path(grid: Grid, lines: [Line], line: Line, path: [Point]) -> Bool {
+  is_in_order(line, path) and every center: Point {
+    path.count_of(center)
+      == if hot.is_hot(grid, lines, center) and grid.meets(line, Rect.at(center)) { 1 } else { 0 }
+  }
+}
+
+pub spec fn is_in_order(line: Line, path: [Point]) -> Bool {
+  every i in 0..path.size {
+    every j in 0..i { not line.reaches_first(path[i], path[j]) }
+  }
+}
+
+spec fn holds_only_dots(centers: Tree) -> Bool {
+  every dot: Line {
+    if centers.copies(dot) > 0 { dot.from == dot.to }
+  }
+}
+
+spec fn passed_copies(grid: Grid, line: Line, centers: Tree, center: Point) -> Int {
+  if grid.meets(line, Rect.at(center)) { centers.copies(dot_at(center)) } else { 0 }
 }

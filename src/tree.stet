@@ -19,8 +19,13 @@ pub type Tree {
   pub readonly lines: List<Line>,
   pub readonly children: List<Tree>,
 }
+  claim every line: Line {
+    if copies_in(@lines, @children, line) > 0 { @bounds.holds(line) }
+  }
 
 pub fn Tree.new(take lines: List<Line>) -> Tree {
+  claim every line: Line { result.copies(line) == (old lines).count_of(line) }
+
   bounds = bounds_of(lines)
   axis = bounds.widest_axis()
   (low, high) = bounds.range(axis)
@@ -34,6 +39,8 @@ pub fn Tree.new(take lines: List<Line>) -> Tree {
 }
 
 fn bounds_of(lines: [Line]) -> Bounds {
+  claim every line in lines { result.holds(line) }
+
   // This holds no point, and joining it to a rectangle changes nothing.
   nowhere = Rect {
     low: Point(Int.max_value(), Int.max_value()),
@@ -41,7 +48,9 @@ fn bounds_of(lines: [Line]) -> Bounds {
   }
 
   var bounds = Bounds { starts: nowhere, ends: nowhere, least_extent: i128.max_value() }
-  for line in lines {
+  for at, line in lines {
+    invariant every done in lines[..at] { bounds.holds(done) }
+
     bounds = Bounds {
       starts: bounds.starts.joined(Rect.at(line.from)),
       ends: bounds.ends.joined(Rect.at(line.to)),
@@ -82,4 +91,21 @@ fn Bounds.widest_axis(self) -> Axis {
   }
 
   widest
+}
+
+// Claims are written in the terms below.
+
+pub spec fn Bounds.holds(self, line: Line) -> Bool {
+  @starts.holds(line.from) and @ends.holds(line.to) and @least_extent <= line.extent()
+}
+
+// How many times the line is in the tree.
+pub spec fn Tree.copies(self, line: Line) -> Int {
+  claim result >= 0
+
+  @lines.count_of(line) + @children.sum(child => child.copies(line))
+}
+
+spec fn copies_in(lines: [Line], children: [Tree], line: Line) -> Int {
+  lines.count_of(line) + children.sum(child => child.copies(line))
 }
