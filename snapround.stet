@@ -59,6 +59,11 @@ Problem is Shown {
 
 // Rounds the segments onto the grid whose points are the multiples of `spacing`.
 pub fn round(segments: [Segment], spacing: Int) -> Rounded fails Problem {
+  claim fails == (spacing < 1 or any segment in segments { not is_in_range(segment, spacing) })
+  claim if succeeds { follows_hot_squares(segments, spacing, result.paths) }
+  claim if succeeds { are_steps_of(segments, result.paths, result.edges) }
+  claim if succeeds { are_collapses_of(segments, result.paths, result.collapsed) }
+
   grid = Grid { spacing: Spacing.of(spacing) else fail :bad_spacing(spacing) }
   lines = segments.map(segment => segment.line())
   if lines.find_where(line => not grid.can_snap(line)) is some(index) { fail :out_of_range(index) }
@@ -69,11 +74,26 @@ pub fn round(segments: [Segment], spacing: Int) -> Rounded fails Problem {
 
 // Makes one edge of all the steps between the same two points.
 fn shared_edges(segments: [Segment], paths: [List<Point>]) -> List<Edge> {
-  require paths.size == segments.size
+  proved require paths.size == segments.size
+  claim are_steps_of(segments, paths, result)
 
   var edges = List<Edge>(), positions = Map<Line, Int>()
   for index, path in paths {
+    invariant is_index_of(positions, edges), lists_only_steps(segments, paths, edges)
+    invariant every done in 0..index {
+      every step in 1..paths[done].size {
+        lists(edges, done, paths[done][step - 1], paths[done][step])
+      }
+    }
+
     for step in 1..path.size {
+      invariant is_index_of(positions, edges), lists_only_steps(segments, paths, edges)
+      invariant every done in 0..index {
+        every at in 1..paths[done].size { lists(edges, done, paths[done][at - 1], paths[done][at]) }
+      }
+
+      invariant every at in 1..step { lists(edges, index, path[at - 1], path[at]) }
+
       (start, end) = (path[step - 1], path[step])
       is_reversed = end < start
       (from, to) = if is_reversed { (end, start) } else { (start, end) }
@@ -92,14 +112,97 @@ fn shared_edges(segments: [Segment], paths: [List<Point>]) -> List<Edge> {
 }
 
 fn collapses(segments: [Segment], paths: [List<Point>]) -> List<Collapsed> {
-  require paths.size == segments.size
+  proved require paths.size == segments.size
+  claim are_collapses_of(segments, paths, result)
 
   var collapsed = List<Collapsed>()
   for index, path in paths {
+    invariant are_collapses_of(segments, paths[..index], collapsed)
+
     if path is [at] {
       collapsed.push(Collapsed { index, label: segments[index].label, at })
     }
   }
 
   collapsed
+}
+
+// Claims are written in the terms below.
+
+spec fn is_in_range(segment: Segment, spacing: Spacing) -> Bool {
+  grid = Grid { spacing }
+  grid.has_square_for(segment.from) and grid.has_square_for(segment.to)
+}
+
+spec fn follows_hot_squares(segments: [Segment], spacing: Spacing, paths: [List<Point>]) -> Bool {
+  lines = segments.map(segment => segment.line())
+  paths.size == lines.size
+    and every at, line in lines { routes.is_path(Grid { spacing }, lines, line, paths[at]) }
+}
+
+// Whether the edges are the steps of the paths, each once, and list just the segments that take
+// them.
+spec fn are_steps_of(segments: [Segment], paths: [List<Point>], edges: [Edge]) -> Bool {
+  lists_only_steps(segments, paths, edges)
+    and (every index, path in paths {
+      every at in 1..path.size { lists(edges, index, path[at - 1], path[at]) }
+    })
+    and every i in 0..edges.size {
+      every j in 0..i { edges[i].from != edges[j].from or edges[i].to != edges[j].to }
+    }
+}
+
+spec fn lists_only_steps(segments: [Segment], paths: [List<Point>], edges: [Edge]) -> Bool {
+  every edge in edges {
+    edge.from <= edge.to and edge.originals.size > 0 and every original in edge.originals {
+      takes_step(segments, paths, original, edge.from, edge.to)
+    }
+  }
+}
+
+spec fn takes_step(
+  segments: [Segment],
+  paths: [List<Point>],
+  original: Original,
+  from: Point,
+  to: Point,
+) -> Bool {
+  0 <= original.index < min(segments.size, paths.size)
+    and original.label == segments[original.index].label
+    and any at in 1..paths[original.index].size {
+      is_step(original, from, to, paths[original.index][at - 1], paths[original.index][at])
+    }
+}
+
+spec fn lists(edges: [Edge], index: Int, start: Point, end: Point) -> Bool {
+  any edge in edges {
+    any original in edge.originals {
+      original.index == index and is_step(original, edge.from, edge.to, start, end)
+    }
+  }
+}
+
+spec fn is_step(original: Original, from: Point, to: Point, start: Point, end: Point) -> Bool {
+  if original.is_reversed { start == to and end == from } else { start == from and end == to }
+}
+
+spec fn is_index_of(positions: Map<Line, Int>, edges: [Edge]) -> Bool {
+  (every at, edge in edges { positions.get(Line { from: edge.from, to: edge.to }) == at })
+    and every line, at in positions {
+      0 <= at < edges.size and edges[at].from == line.from and edges[at].to == line.to
+    }
+}
+
+// Whether the reports are of just the paths that are one point.
+spec fn are_collapses_of(segments: [Segment], paths: [List<Point>], reports: [Collapsed]) -> Bool {
+  (every report in reports {
+    0 <= report.index < min(segments.size, paths.size)
+      and report.label == segments[report.index].label
+      and paths[report.index] == [report.at]
+  })
+    and every index, path in paths {
+      if path.size == 1 {
+        any report in reports { report.index == index }
+      }
+    }
 }

@@ -25,6 +25,8 @@ pub fn Grid.snap(self, point: Point) -> Point? {
 
 // Whether both ends can be snapped. Then so can every point between them.
 pub fn Grid.can_snap(self, line: Line) -> Bool {
+  claim result == (@has_square_for(line.from) and @has_square_for(line.to))
+
   @snap(line.from) is not none and @snap(line.to) is not none
 }
 
@@ -156,6 +158,11 @@ pub spec fn Grid.band_holds(self, low: Int, high: Int, value: Int, scale: Int) -
 // Whether the spot is in the square of the grid point `center`.
 pub spec fn Grid.rounds(self, spot: Spot, center: Point) -> Bool {
   @has(center) and @covers(Rect.at(center), spot)
+}
+
+// Whether the center of the point's square fits in an Int.
+pub spec fn Grid.has_square_for(self, point: Point) -> Bool {
+  any center: Point { @rounds(spot_at(point), center) }
 }
 
 pub spec fn Grid.meets(self, line: Line, centers: Rect) -> Bool {
