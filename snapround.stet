@@ -8,6 +8,7 @@ pub module
 
 import ./src/geometry { Line }
 import ./src/grid { Grid, Spacing }
+import ./src/proofs/squares
 import ./src/routes
 
 // A point with Int fields `x` and `y`, which `Point(x, y)` makes.
@@ -61,6 +62,7 @@ Problem is Shown {
 pub fn round(segments: [Segment], spacing: Int) -> Rounded fails Problem {
   claim fails == (spacing < 1 or any segment in segments { not is_in_range(segment, spacing) })
   claim if succeeds { follows_hot_squares(segments, spacing, result.paths) }
+  claim if succeeds { keeps_ends(segments, spacing, result.paths) }
   claim if succeeds { are_steps_of(segments, result.paths, result.edges) }
   claim if succeeds { are_collapses_of(segments, result.paths, result.collapsed) }
 
@@ -69,6 +71,10 @@ pub fn round(segments: [Segment], spacing: Int) -> Rounded fails Problem {
   if lines.find_where(line => not grid.can_snap(line)) is some(index) { fail :out_of_range(index) }
 
   paths = routes.paths(grid, lines)
+  prove every at, line in lines { squares.joins_ends(grid, line, paths[at]) } by {
+    squares.path_joins_ends(grid, lines, line, paths[at])
+  }
+
   Rounded { edges: shared_edges(segments, paths), collapsed: collapses(segments, paths), paths }
 }
 
@@ -138,6 +144,12 @@ spec fn follows_hot_squares(segments: [Segment], spacing: Spacing, paths: [List<
   lines = segments.map(segment => segment.line())
   paths.size == lines.size
     and every at, line in lines { routes.is_path(Grid { spacing }, lines, line, paths[at]) }
+}
+
+spec fn keeps_ends(segments: [Segment], spacing: Spacing, paths: [List<Point>]) -> Bool {
+  paths.size == segments.size and every at, segment in segments {
+    squares.joins_ends(Grid { spacing }, segment.line(), paths[at])
+  }
 }
 
 // Whether the edges are the steps of the paths, each once, and list just the segments that take
