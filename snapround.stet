@@ -9,6 +9,7 @@ pub module
 import ./src/geometry { Line }
 import ./src/grid { Grid, Spacing }
 import ./src/proofs/squares
+import ./src/proofs/steps
 import ./src/routes
 
 // A point with Int fields `x` and `y`, which `Point(x, y)` makes.
@@ -63,6 +64,8 @@ pub fn round(segments: [Segment], spacing: Int) -> Rounded fails Problem {
   claim fails == (spacing < 1 or any segment in segments { not is_in_range(segment, spacing) })
   claim if succeeds { follows_hot_squares(segments, spacing, result.paths) }
   claim if succeeds { keeps_ends(segments, spacing, result.paths) }
+  claim if succeeds { is_on_grid(spacing, result.paths) }
+  claim if succeeds { never_strays(segments, spacing, result.paths) }
   claim if succeeds { are_steps_of(segments, result.paths, result.edges) }
   claim if succeeds { are_collapses_of(segments, result.paths, result.collapsed) }
 
@@ -73,6 +76,13 @@ pub fn round(segments: [Segment], spacing: Int) -> Rounded fails Problem {
   paths = routes.paths(grid, lines)
   prove every at, line in lines { squares.joins_ends(grid, line, paths[at]) } by {
     squares.path_joins_ends(grid, lines, line, paths[at])
+  }
+
+  prove every at, line in lines {
+    steps.path_stays_near(spacing, paths[at], line)
+      and every vertex in paths[at] { grid.has(vertex) }
+  } by {
+    steps.path_is_near_and_on_grid(grid, lines, line, paths[at])
   }
 
   Rounded { edges: shared_edges(segments, paths), collapsed: collapses(segments, paths), paths }
@@ -150,6 +160,17 @@ spec fn keeps_ends(segments: [Segment], spacing: Spacing, paths: [List<Point>]) 
   paths.size == segments.size and every at, segment in segments {
     squares.joins_ends(Grid { spacing }, segment.line(), paths[at])
   }
+}
+
+spec fn is_on_grid(spacing: Spacing, paths: [List<Point>]) -> Bool {
+  every path in paths {
+    every vertex in path { vertex.x % spacing == 0 and vertex.y % spacing == 0 }
+  }
+}
+
+spec fn never_strays(segments: [Segment], spacing: Spacing, paths: [List<Point>]) -> Bool {
+  paths.size == segments.size
+    and every at, segment in segments { steps.path_stays_near(spacing, paths[at], segment.line()) }
 }
 
 // Whether the edges are the steps of the paths, each once, and list just the segments that take
