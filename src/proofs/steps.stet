@@ -65,16 +65,36 @@ pub spec fn Stretch.fits(self, grid: Grid) -> Bool {
     and grid.covers(Rect.at(@step.to), @last())
 }
 
-pub spec fn stretch_between(line: Line, step: Line, t: Fraction, u: Fraction) -> Stretch {
+spec fn stretch_between(line: Line, step: Line, t: Fraction, u: Fraction) -> Stretch {
   Stretch { line, step, start: t.top * u.bottom, end: u.top * t.bottom, scale: t.bottom * u.bottom }
 }
 
-pub proof fn stretch_fits(grid: Grid, line: Line, step: Line, t: Fraction, u: Fraction) {
+proof fn stretch_fits(grid: Grid, line: Line, step: Line, t: Fraction, u: Fraction) {
   require is_time_in(grid, line, step.from, t), is_time_in(grid, line, step.to, u)
   claim stretch_between(line, step, t, u).fits(grid)
 
   rescaling_keeps_square(grid, line, step.from, t, u.bottom)
   rescaling_keeps_square(grid, line, step.to, u, t.bottom)
+}
+
+pub spec fn Stretch.became(self, grid: Grid, line: Line, step: Line) -> Bool {
+  @line == line and @step == step and @fits(grid)
+}
+
+pub proof fn step_has_a_stretch(grid: Grid, line: Line, step: Line) {
+  require grid.meets(line, Rect.at(step.from)), grid.meets(line, Rect.at(step.to))
+  claim any stretch: Stretch { stretch.became(grid, line, step) }
+
+  prove every t: Fraction {
+    every u: Fraction {
+      if is_time_in(grid, line, step.from, t) and is_time_in(grid, line, step.to, u) {
+        any stretch: Stretch { stretch.became(grid, line, step) }
+      }
+    }
+  } by {
+    stretch_fits(grid, line, step, t, u)
+    prove stretch_between(line, step, t, u).became(grid, line, step)
+  }
 }
 
 pub spec fn is_time_in(grid: Grid, line: Line, center: Point, t: Fraction) -> Bool {
@@ -229,19 +249,14 @@ pub proof fn piece_stays_near(grid: Grid, line: Line, piece: Line) {
   require grid.meets(line, Rect.at(piece.from)), grid.meets(line, Rect.at(piece.to))
   claim stays_near(grid.spacing, piece, line)
 
-  prove every t: Fraction {
-    every u: Fraction {
-      every part: Fraction {
-        if is_time_in(grid, line, piece.from, t)
-            and is_time_in(grid, line, piece.to, u)
-            and part.is_from_0_to_1() {
-          is_near(grid.spacing, piece.at(part), line)
-        }
+  step_has_a_stretch(grid, line, piece)
+  prove every stretch: Stretch {
+    every part: Fraction {
+      if stretch.became(grid, line, piece) and part.is_from_0_to_1() {
+        is_near(grid.spacing, piece.at(part), line)
       }
     }
   } by {
-    stretch = stretch_between(line, piece, t, u)
-    stretch_fits(grid, line, piece, t, u)
     stretch_follows_step(grid, stretch, part)
     around_is_near(grid, stretch.at(part), piece.at(part), stretch.scale)
   }
@@ -277,19 +292,14 @@ pub proof fn step_avoids_center(grid: Grid, lines: [Line], line: Line, step: Lin
   require is_step(grid, lines, line, step), is_hot(grid, lines, center)
   claim not runs_through(step, center)
 
-  prove every t: Fraction {
-    every u: Fraction {
-      every part: Fraction {
-        if is_time_in(grid, line, step.from, t)
-            and is_time_in(grid, line, step.to, u)
-            and is_at(step, part, center) {
-          center == step.from or center == step.to
-        }
+  step_has_a_stretch(grid, line, step)
+  prove every stretch: Stretch {
+    every part: Fraction {
+      if stretch.became(grid, line, step) and is_at(step, part, center) {
+        center == step.from or center == step.to
       }
     }
   } by {
-    stretch = stretch_between(line, step, t, u)
-    stretch_fits(grid, line, step, t, u)
     stretch_follows_step(grid, stretch, part)
     around_a_center(grid, center.x, stretch.at(part).x, stretch.scale, part.bottom)
     around_a_center(grid, center.y, stretch.at(part).y, stretch.scale, part.bottom)
