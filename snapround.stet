@@ -6,8 +6,12 @@
 
 pub module
 
-import ./src/geometry { Line }
+part src/proofs/edges
+
+import ./src/geometry { Fraction, Line, are_crossing }
 import ./src/grid { Grid, Spacing }
+import ./src/hot
+import ./src/proofs/planarity
 import ./src/proofs/squares
 import ./src/proofs/steps
 import ./src/routes
@@ -66,6 +70,7 @@ pub fn round(segments: [Segment], spacing: Int) -> Rounded fails Problem {
   claim if succeeds { keeps_ends(segments, spacing, result.paths) }
   claim if succeeds { is_on_grid(spacing, result.paths) }
   claim if succeeds { never_strays(segments, spacing, result.paths) }
+  claim if succeeds { meet_only_at_ends(result.edges, result.paths) }
   claim if succeeds { are_steps_of(segments, result.paths, result.edges) }
   claim if succeeds { are_collapses_of(segments, result.paths, result.collapsed) }
 
@@ -85,7 +90,9 @@ pub fn round(segments: [Segment], spacing: Int) -> Rounded fails Problem {
     steps.path_is_near_and_on_grid(grid, lines, line, paths[at])
   }
 
-  Rounded { edges: shared_edges(segments, paths), collapsed: collapses(segments, paths), paths }
+  edges = shared_edges(segments, paths)
+  proof edges_are_planar(grid, segments, lines, paths, edges)
+  Rounded { edges, collapsed: collapses(segments, paths), paths }
 }
 
 // Makes one edge of all the steps between the same two points.
@@ -172,6 +179,19 @@ spec fn never_strays(segments: [Segment], spacing: Spacing, paths: [List<Point>]
   paths.size == segments.size
     and every at, segment in segments { steps.path_stays_near(spacing, paths[at], segment.line()) }
 }
+
+// Two different edges that overlap would have one's end inside the other, so that's covered too.
+spec fn meet_only_at_ends(edges: [Edge], paths: [List<Point>]) -> Bool {
+  every edge in edges {
+    edge.from != edge.to
+      and (every other in edges { not are_crossing(line_of(edge), line_of(other)) })
+      and every path in paths {
+        every vertex in path { not steps.runs_through(line_of(edge), vertex) }
+      }
+  }
+}
+
+spec fn line_of(edge: Edge) -> Line { Line { from: edge.from, to: edge.to } }
 
 // Whether the edges are the steps of the paths, each once, and list just the segments that take
 // them.
