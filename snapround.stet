@@ -6,6 +6,9 @@
 
 pub module
 
+// No drawing may overflow a sum or an index, whatever its coordinates.
+must only panic explicitly
+
 part src/proofs/edges
 
 import ./src/geometry { Fraction, Line, are_crossing }
@@ -65,6 +68,8 @@ Problem is Shown {
 
 // Rounds the segments onto the grid whose points are the multiples of `spacing`.
 pub fn round(segments: [Segment], spacing: Int) -> Rounded fails Problem {
+  claim terminates
+  claim never panics except ["deep recursion"]
   claim fails == (spacing < 1 or any segment in segments { not is_in_range(segment, spacing) })
   claim if succeeds { follows_hot_squares(segments, spacing, result.paths) }
   claim if succeeds { keeps_ends(segments, spacing, result.paths) }
@@ -153,8 +158,7 @@ fn collapses(segments: [Segment], paths: [List<Point>]) -> List<Collapsed> {
 // Claims are written in the terms below.
 
 spec fn is_in_range(segment: Segment, spacing: Spacing) -> Bool {
-  grid = Grid { spacing }
-  grid.has_square_for(segment.from) and grid.has_square_for(segment.to)
+  Grid { spacing }.has_squares_for(segment.line())
 }
 
 spec fn follows_hot_squares(segments: [Segment], spacing: Spacing, paths: [List<Point>]) -> Bool {

@@ -40,6 +40,7 @@ pub fn share(amount: i128, part: Determinant, whole: Determinant) -> i128 {
   claim if bottom > 0 { result * bottom <= amount * top < (result + 1) * bottom }
   claim if bottom < 0 { result * bottom >= amount * top > (result + 1) * bottom }
   claim min(amount, 0) <= result <= max(amount, 0)
+  claim never panics except ["deep recursion"]
 
   if is_small(amount) and part.has_small_terms() and whole.has_small_terms() {
     return (amount * part.small_value()).floor_div(whole.small_value())
@@ -47,6 +48,7 @@ pub fn share(amount: i128, part: Determinant, whole: Determinant) -> i128 {
 
   scaled = Integer.from_i128(amount).mul(part.big_value())
   division = scaled.div_rem_floor(whole.big_value()) else panic("the whole isn't zero")
+  prove min(amount, 0) <= division.quotient.value() <= max(amount, 0)
   division.quotient.to_i128() else panic("a share is no more than the amount")
 }
 

@@ -25,7 +25,7 @@ pub fn Grid.snap(self, point: Point) -> Point? {
 
 // Whether both ends can be snapped. Then so can every point between them.
 pub fn Grid.can_snap(self, line: Line) -> Bool {
-  claim result == (@has_square_for(line.from) and @has_square_for(line.to))
+  claim result == @has_squares_for(line)
 
   @snap(line.from) is not none and @snap(line.to) is not none
 }
@@ -34,6 +34,7 @@ pub fn Grid.can_snap(self, line: Line) -> Bool {
 pub fn Grid.snap_crossing(self, line: Line, other: Line) -> Point? {
   proved require are_crossing(line, other)
   claim every center: Point { (result == center) == @rounds(crossing(line, other), center) }
+  claim never panics except ["deep recursion"]
 
   // The crossing is `part / whole` of the way along `line`.
   gap = Line { from: line.from, to: other.from }
@@ -160,9 +161,10 @@ pub spec fn Grid.rounds(self, spot: Spot, center: Point) -> Bool {
   @has(center) and @covers(Rect.at(center), spot)
 }
 
-// Whether the center of the point's square fits in an Int.
-pub spec fn Grid.has_square_for(self, point: Point) -> Bool {
-  any center: Point { @rounds(spot_at(point), center) }
+// Whether the centers of the squares at both ends fit in an Int.
+pub spec fn Grid.has_squares_for(self, line: Line) -> Bool {
+  (any center: Point { @rounds(spot_at(line.from), center) })
+    and any center: Point { @rounds(spot_at(line.to), center) }
 }
 
 pub spec fn Grid.meets(self, line: Line, centers: Rect) -> Bool {

@@ -2,11 +2,13 @@
 
 import ./geometry { Line, Point, are_crossing, crossing, spot_at }
 import ./grid { Grid }
+import ./proofs/squares
 import ./tree { Bounds, Tree }
 
 // Returns the center of each hot square, once. Lines that touch or overlap need no search, since
 // they start and stop doing so at endpoints.
 pub fn centers(grid: Grid, lines: [Line]) -> List<Point> {
+  proved require every line in lines { grid.has_squares_for(line) }
   claim every center: Point {
     result.count_of(center) == if is_hot(grid, lines, center) { 1 } else { 0 }
   }
@@ -39,6 +41,7 @@ pub fn centers(grid: Grid, lines: [Line]) -> List<Point> {
 
 // Adds the squares in which the line crosses those in the tree that are no longer than itself.
 fn add_crossings(edit hot: Set<Point>, grid: Grid, line: Line, others: Tree) {
+  proved require grid.has_squares_for(line)
   claim every center: Point {
     hot.has(center) == ((old hot).has(center) or holds_crossing_in(grid, center, line, others))
   }
@@ -52,6 +55,8 @@ fn add_crossings(edit hot: Set<Point>, grid: Grid, line: Line, others: Tree) {
     }
 
     if other.extent() > line.extent() or not line.crosses(other) { continue }
+    proof geometry.crossing_is_on_both(line, other)
+    proof squares.has_square_all_along(grid, line, line.time_of_crossing(other))
     center = grid.snap_crossing(line, other) else panic("a crossing is between two ends")
     hot.add(center)
   }

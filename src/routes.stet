@@ -7,6 +7,7 @@ import ./tree { Tree }
 
 // Returns a path for each line: the centers of the hot squares that it passes, in order.
 pub fn paths(grid: Grid, lines: [Line]) -> List<List<Point>> {
+  proved require every line in lines { grid.has_squares_for(line) }
   claim result.size == lines.size
   claim every at, line in lines { is_path(grid, lines, line, result[at]) }
 

@@ -24,6 +24,8 @@ pub type Tree {
   }
 
 pub fn Tree.new(take lines: List<Line>) -> Tree {
+  claim terminates
+  decreases lines.size
   claim every line: Line { result.copies(line) == (old lines).count_of(line) }
 
   bounds = bounds_of(lines)
@@ -33,13 +35,17 @@ pub fn Tree.new(take lines: List<Line>) -> Tree {
 
   // Each level halves one of four 64-bit ranges, so there are at most 256 below the root.
   middle = Int((i128(low) + high).floor_div(2))
+  prove bounds.is_tight(axis, lines)
   lower = lines.filter(line => axis.of(line) <= middle)
   lines.retain(line => axis.of(line) > middle)
+
+  // allow(deep-input): the depth is limited by the width of an Int, and not by the lines.
   Tree { bounds, lines: [], children: [Tree.new(lower), Tree.new(lines)] }
 }
 
 fn bounds_of(lines: [Line]) -> Bounds {
   claim every line in lines { result.holds(line) }
+  claim every axis: Axis { result.is_tight(axis, lines) }
 
   // This holds no point, and joining it to a rectangle changes nothing.
   nowhere = Rect {
@@ -50,6 +56,8 @@ fn bounds_of(lines: [Line]) -> Bounds {
   var bounds = Bounds { starts: nowhere, ends: nowhere, least_extent: i128.max_value() }
   for at, line in lines {
     invariant every done in lines[..at] { bounds.holds(done) }
+    invariant if at == 0 { bounds.starts == nowhere and bounds.ends == nowhere }
+    invariant every axis: Axis { bounds.is_tight(axis, lines[..at]) }
 
     bounds = Bounds {
       starts: bounds.starts.joined(Rect.at(line.from)),
@@ -97,6 +105,13 @@ fn Bounds.widest_axis(self) -> Axis {
 
 pub spec fn Bounds.holds(self, line: Line) -> Bool {
   @starts.holds(line.from) and @ends.holds(line.to) and @least_extent <= line.extent()
+}
+
+// Whether some line is at each end of the range, so that splitting it leaves lines on both sides.
+spec fn Bounds.is_tight(self, axis: Axis, lines: [Line]) -> Bool {
+  (low, high) = @range(axis)
+  lines.is_empty()
+    or (lines.any(line => axis.of(line) == low) and lines.any(line => axis.of(line) == high))
 }
 
 // How many times the line is in the tree.

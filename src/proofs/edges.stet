@@ -13,9 +13,7 @@ spec fn is_step_either_way(grid: Grid, lines: [Line], piece: Line) -> Bool {
 
 spec fn are_routed(grid: Grid, lines: [Line], paths: [List<Point>]) -> Bool {
   paths.size == lines.size and every at, line in lines {
-    routes.is_path(grid, lines, line, paths[at])
-      and grid.has_square_for(line.from)
-      and grid.has_square_for(line.to)
+    routes.is_path(grid, lines, line, paths[at]) and grid.has_squares_for(line)
   }
 }
 

@@ -14,10 +14,7 @@ import ./zeros { Gap, Linear, Place, have_same_sign }
 
 // Whether the step is on the path of a line in the drawing.
 pub spec fn is_step_of(grid: Grid, lines: [Line], line: Line, step: Line) -> Bool {
-  lines.has(line)
-    and grid.has_square_for(line.from)
-    and grid.has_square_for(line.to)
-    and is_step(grid, lines, line, step)
+  lines.has(line) and grid.has_squares_for(line) and is_step(grid, lines, line, step)
 }
 
 pub proof fn steps_never_cross(

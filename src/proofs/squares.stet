@@ -80,7 +80,7 @@ pub spec fn joins_ends(grid: Grid, line: Line, path: [Point]) -> Bool {
 
 pub proof fn path_joins_ends(grid: Grid, lines: [Line], line: Line, path: [Point]) {
   require lines.has(line), is_path(grid, lines, line, path)
-  require grid.has_square_for(line.from), grid.has_square_for(line.to)
+  require grid.has_squares_for(line)
   claim joins_ends(grid, line, path)
 
   prove every first: Point {
@@ -137,7 +137,7 @@ proof fn lies_between_ends(grid: Grid, line: Line, first: Point, last: Point, ce
 
 // If the ends of a line have squares that fit in an Int, so does every spot between them.
 pub proof fn has_square_all_along(grid: Grid, line: Line, t: Fraction) {
-  require t.is_from_0_to_1(), grid.has_square_for(line.from), grid.has_square_for(line.to)
+  require t.is_from_0_to_1(), grid.has_squares_for(line)
   claim any center: Point { grid.rounds(line.at(t), center) }
 
   prove every first: Point {
