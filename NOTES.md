@@ -11,3 +11,9 @@
 4. A segment goes through the center of every hot square that it passes, in order, and through no others. A square is hot if it holds an endpoint or a crossing.
 5. No segment is lost. It's either reported as collapsed, or listed on exactly the edges that it runs along.
 6. The answer is exact for any coordinates, however large.
+
+## Other rules
+- A collapsed segment's square is still hot, so it bends the lines that pass it. A segment whose ends are equal is accepted, and is collapsed.
+- Labels needn't be unique, and repeated segments are all kept. An index tells them apart.
+- Edges come in the order that the segments first reach them. An edge's originals, and the collapsed segments, come in the order of the segments.
+- A bad spacing is reported before anything else. If several segments are out of range, the first is named.

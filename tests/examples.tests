@@ -59,12 +59,14 @@ test "an empty drawing stays empty" {
 }
 
 test "a spacing below 1 is refused" {
-  spacing = each(0, -10, Int.min_value())
-  expect snapround.round([], spacing) fails :bad_spacing(_)
+  expect snapround.round([], 0) fails :bad_spacing(0)
+  expect snapround.round([], Int.min_value()) fails :bad_spacing(_)
+  expect snapround.round([segment("far", 0, 0, Int.max_value(), 0)], -10) fails :bad_spacing(-10)
 }
 
 test "a segment that would round out of Int's range is named" {
   drawing = [segment("near", 0, 0, 5, 5), segment("far", 0, 0, Int.max_value(), 0)]
   expect snapround.round(drawing, 10) fails :out_of_range(1)
+  expect snapround.round(drawing[..] + drawing, 10) fails :out_of_range(1)
   expect snapround.round(drawing, 7).paths[1].last() == Point(Int.max_value(), 0)
 }

@@ -14,6 +14,7 @@ fn expect_rules(segments: [Segment], spacing: Int) {
     for dot in rounded.collapsed { expect not runs_through(edge, dot.at) }
   }
 
+  expect rounded.collapsed.map(dot => dot.index).is_sorted()
   expect rounded.paths.size == segments.size
   for index, segment in segments {
     expect_close(segment, rounded.paths[index], spacing)
