@@ -108,11 +108,6 @@ fn shared_edges(segments: [Segment], paths: [List<Point>]) -> List<Edge> {
   var edges = List<Edge>(), positions = Map<Line, Int>()
   for index, path in paths {
     invariant is_index_of(positions, edges), lists_only_steps(segments, paths, edges)
-    invariant every done in 0..index {
-      every step in 1..paths[done].size {
-        lists(edges, done, paths[done][step - 1], paths[done][step])
-      }
-    }
 
     for step in 1..path.size {
       invariant is_index_of(positions, edges), lists_only_steps(segments, paths, edges)
@@ -145,8 +140,6 @@ fn collapses(segments: [Segment], paths: [List<Point>]) -> List<Collapsed> {
 
   var collapsed = List<Collapsed>()
   for index, path in paths {
-    invariant are_collapses_of(segments, paths[..index], collapsed)
-
     if path is [at] {
       collapsed.push(Collapsed { index, label: segments[index].label, at })
     }

@@ -45,15 +45,11 @@ pub fn Grid.snap_crossing(self, line: Line, other: Line) -> Point? {
   x_halves = 2 * i128(line.from.x) + exact.share(2 * line.dx(), part, whole)
   y_halves = 2 * i128(line.from.y) + exact.share(2 * line.dy(), part, whole)
   spec spot = crossing(line, other)
-  prove spot.scale > 0
   prove x_halves * spot.scale <= 2 * spot.x < (x_halves + 1) * spot.scale
   prove y_halves * spot.scale <= 2 * spot.y < (y_halves + 1) * spot.scale
   prove every center: Point {
     @covers(Rect.at(center), spot)
       == @covers(Rect.at(center), Spot { x: x_halves, y: y_halves, scale: 2 })
-  } by {
-    halves_suffice(self, x_halves, spot.x, spot.scale, center.x)
-    halves_suffice(self, y_halves, spot.y, spot.scale, center.y)
   }
 
   @snap_halves(x_halves, y_halves)
@@ -88,15 +84,8 @@ pub fn Grid.passes(self, line: Line, centers: Rect) -> Bool {
     @covers(centers, line.at(t)) == (x.includes(t) and y.includes(t))
   }
 
-  prove every t: Fraction {
-    if t.is_from_0_to_1() and @covers(centers, line.at(t)) { coincide(x, y) }
-  } by {
-    shared_time_coincides(x, y, t)
-  }
-
   prove if centers.holds(centers.low) and coincide(x, y) { @meets(line, centers) } by {
     coinciding_shares_time(x, y)
-    meets_at(self, line, centers, shared_time(x, y))
   }
 
   if not x.happens() or not y.happens() { return false }

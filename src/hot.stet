@@ -55,7 +55,6 @@ fn add_crossings(edit hot: Set<Point>, grid: Grid, line: Line, others: Tree) {
     }
 
     if other.extent() > line.extent() or not line.crosses(other) { continue }
-    proof geometry.crossing_is_on_both(line, other)
     proof squares.has_square_all_along(grid, line, line.time_of_crossing(other))
     center = grid.snap_crossing(line, other) else panic("a crossing is between two ends")
     hot.add(center)

@@ -60,7 +60,6 @@ fn add_passed(edit passed: List<Point>, grid: Grid, line: Line, centers: Tree) {
     }
 
     prove centers.copies(dot) > 0
-    prove dot == dot_at(dot.from)
     if grid.passes(line, Rect.at(dot.from)) { passed.push(dot.from) }
   }
 

@@ -35,7 +35,6 @@ pub fn Tree.new(take lines: List<Line>) -> Tree {
 
   // Each level halves one of four 64-bit ranges, so there are at most 256 below the root.
   middle = Int((i128(low) + high).floor_div(2))
-  prove bounds.is_tight(axis, lines)
   lower = lines.filter(line => axis.of(line) <= middle)
   lines.retain(line => axis.of(line) > middle)
 
@@ -54,11 +53,7 @@ fn bounds_of(lines: [Line]) -> Bounds {
   }
 
   var bounds = Bounds { starts: nowhere, ends: nowhere, least_extent: i128.max_value() }
-  for at, line in lines {
-    invariant every done in lines[..at] { bounds.holds(done) }
-    invariant if at == 0 { bounds.starts == nowhere and bounds.ends == nowhere }
-    invariant every axis: Axis { bounds.is_tight(axis, lines[..at]) }
-
+  for line in lines {
     bounds = Bounds {
       starts: bounds.starts.joined(Rect.at(line.from)),
       ends: bounds.ends.joined(Rect.at(line.to)),

@@ -31,12 +31,6 @@ proof fn edges_are_planar(
     edge_is_a_step(grid, segments, lines, paths, edge, edge.originals[0])
   }
 
-  prove every at, path in paths {
-    every vertex in path { hot.is_hot(grid, lines, vertex) }
-  } by {
-    steps.path_is_near_and_on_grid(grid, lines, lines[at], path)
-  }
-
   prove every edge in edges {
     every other in edges { not are_crossing(line_of(edge), line_of(other)) }
   } by {
@@ -50,8 +44,6 @@ proof fn edges_are_planar(
   } by {
     piece_avoids_center(grid, lines, line_of(edge), vertex)
   }
-
-  prove every edge in edges { edge.from != edge.to }
 }
 
 proof fn edge_is_a_step(
@@ -92,7 +84,6 @@ proof fn pieces_never_cross(grid: Grid, lines: [Line], one: Line, other: Line) {
     planarity.steps_never_cross(grid, lines, a, a_step, b, b_step)
   }
 
-  turning_keeps_crossings(one, other)
   turning_keeps_crossings(other, one)
   turning_keeps_crossings(other, turned(one))
 }

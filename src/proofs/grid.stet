@@ -32,39 +32,8 @@ spec fn coincide(x: Passage, y: Passage) -> Bool {
     and (x.length == 0 or y.length == 0 or (x.starts_in_time_for(y) and y.starts_in_time_for(x)))
 }
 
-proof fn shared_time_coincides(x: Passage, y: Passage, t: Fraction) {
-  require x.is_proper(), y.is_proper(), t.is_from_0_to_1(), x.includes(t), y.includes(t)
-  claim coincide(x, y)
-
-  happens_in_time(x, y, t)
-  happens_in_time(y, x, t)
-}
-
-proof fn happens_in_time(x: Passage, y: Passage, t: Fraction) {
-  require x.is_proper(), t.is_from_0_to_1(), x.includes(t), y.includes(t)
-  claim x.happens()
-  claim if x.length > 0 and y.length > 0 { x.starts_in_time_for(y) }
-
-  if x.length > 0 and y.length > 0 {
-    order_chains(Fraction { top: x.enter, bottom: x.length }, t, Fraction {
-      top: y.leave,
-      bottom: y.length,
-    })
-  }
-}
-
 // Negative if a < b, zero if they're equal, and positive if a > b.
 spec fn order(a: Fraction, b: Fraction) -> Int { a.top * b.bottom - b.top * a.bottom }
-
-proof fn order_chains(a: Fraction, b: Fraction, c: Fraction) {
-  require a.bottom > 0, b.bottom > 0, c.bottom > 0
-  claim if order(a, b) <= 0 and order(b, c) <= 0 { order(a, c) <= 0 }
-  claim if order(a, b) <= 0 and order(b, c) <= 0 and order(a, b) + order(b, c) < 0 {
-    order(a, c) < 0
-  }
-
-  prove order(a, c) * b.bottom == order(a, b) * c.bottom + order(b, c) * a.bottom
-}
 
 spec fn Passage.first_time(self) -> Fraction {
   if @enter > 0 {
@@ -106,18 +75,8 @@ proof fn coinciding_shares_time(x: Passage, y: Passage) {
 
   start = later(x.first_time(), y.first_time())
   end = earlier(x.last_time(), y.last_time())
-  spans_overlap(x, x)
-  spans_overlap(x, y)
-  spans_overlap(y, x)
-  spans_overlap(y, y)
   includes_mediant(x, start, end)
   includes_mediant(y, start, end)
-}
-
-proof fn spans_overlap(x: Passage, y: Passage) {
-  require x.is_proper(), y.is_proper(), coincide(x, y)
-  claim x.first_time().is_from_0_to_1() and x.last_time().is_from_0_to_1()
-  claim x.has_begun(y.last_time()) and x.is_unfinished(y.first_time())
 }
 
 proof fn includes_mediant(x: Passage, start: Fraction, end: Fraction) {
@@ -125,18 +84,4 @@ proof fn includes_mediant(x: Passage, start: Fraction, end: Fraction) {
   require order(x.first_time(), start) <= 0, order(end, x.last_time()) <= 0
   require x.has_begun(end), x.is_unfinished(start)
   claim x.includes(mediant(start, end))
-
-  prove x.enter * start.bottom <= x.length * start.top
-  prove x.length * end.top <= x.leave * end.bottom
-}
-
-proof fn meets_at(grid: Grid, line: Line, centers: Rect, t: Fraction) {
-  require t.is_from_0_to_1(), grid.covers(centers, line.at(t))
-  claim grid.meets(line, centers)
-}
-
-// If `halves` is twice `value / scale`, rounded down, the two are in the same band.
-proof fn halves_suffice(grid: Grid, halves: Int, value: Int, scale: Int, center: Int) {
-  require scale > 0, halves * scale <= 2 * value < (halves + 1) * scale
-  claim grid.band_holds(center, center, halves, 2) == grid.band_holds(center, center, value, scale)
 }

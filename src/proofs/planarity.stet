@@ -37,6 +37,7 @@ pub proof fn steps_never_cross(
       }
     }
   } by {
+    // Both are put over one denominator.
     rescaled_fits(grid, one, other.scale)
     rescaled_fits(grid, other, one.scale)
     stretches_never_cross(grid, lines, rescaled(one, other.scale), rescaled(other, one.scale))
@@ -100,10 +101,10 @@ proof fn stretches_never_cross(grid: Grid, lines: [Line], a: Stretch, b: Stretch
   claim not are_crossing(a.step, b.step)
 
   if are_crossing(a.step, b.step) {
+    // The last step contradicts this.
     prove not share_an_end(a.step, b.step)
     (t, u) = (a.step.time_of_crossing(b.step), b.step.time_of_crossing(a.step))
     place = Place { a: t.top, b: u.top, whole: t.bottom }
-    geometry.crossing_is_on_both(a.step, b.step)
     prove step_gap(a.step, b.step).is_zero_at(place)
     prove every edge: Place {
       if edge.is_on_border() {
@@ -187,9 +188,6 @@ proof fn outside_band(
   require grid.band_holds(center, center, inside, scale)
   claim grid.band_holds(center, center, straight, scale * whole)
     or have_same_sign(bent - center * whole, straight - inside * whole)
-
-  steps.rescaling_keeps_band(grid, center, inside, scale, whole)
-  prove (bent - center * whole) * scale == bent * scale - center * scale * whole
 }
 
 proof fn meeting_is_at_an_end(grid: Grid, lines: [Line], a: Stretch, b: Stretch, place: Place) {
@@ -198,8 +196,6 @@ proof fn meeting_is_at_an_end(grid: Grid, lines: [Line], a: Stretch, b: Stretch,
   claim share_an_end(a.step, b.step)
 
   (t, u) = (a.time(part_a(place)), b.time(part_b(place)))
-  steps.stretch_follows_step(grid, a, part_a(place))
-  steps.stretch_follows_step(grid, b, part_b(place))
   prove a.line.at(t) == b.line.at(u)
   stretches_are_not_parallel(a, b)
   is_strictly_inside(a.start, a.end, a.scale, part_a(place))
@@ -209,6 +205,8 @@ proof fn meeting_is_at_an_end(grid: Grid, lines: [Line], a: Stretch, b: Stretch,
     if grid.rounds(a.line.at(t), center) { share_an_end(a.step, b.step) }
   } by {
     meeting_is_a_crossing(grid, a.line, b.line, t, u, center)
+
+    // Both stretches pass this square, and neither passes a hot one but at its ends.
     prove is_hot(grid, lines, center)
     steps.passes_only_ends(grid, lines, a, part_a(place), center)
     steps.passes_only_ends(grid, lines, b, part_b(place), center)
@@ -256,11 +254,8 @@ proof fn meeting_separates(a: Line, b: Line, t: Fraction, u: Fraction) {
   claim b.lies_between_ends_of(a)
   claim a.time_of_crossing(b).top * t.bottom == t.top * a.time_of_crossing(b).bottom
 
-  (dx, dy) = (b.to.x - b.from.x, b.to.y - b.from.y)
-  prove dx * (a.at(t).y - b.from.y * t.bottom) == dy * (a.at(t).x - b.from.x * t.bottom)
   prove b.turn_to(a.from) - b.turn_to(a.to) == turn(a, b)
   prove b.turn_to(a.from) * t.bottom == turn(a, b) * t.top
-  prove b.turn_to(a.to) * t.bottom == turn(a, b) * (t.top - t.bottom)
 }
 
 proof fn same_time_same_square(grid: Grid, line: Line, t: Fraction, u: Fraction, center: Point) {

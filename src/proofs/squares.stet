@@ -17,7 +17,6 @@ proof fn rounding_keeps_order(grid: Grid, a: Fraction, b: Fraction, near_a: Int,
   if is_no_later(a, b) {
     prove (2 * near_a - grid.spacing) * a.bottom * b.bottom <= 2 * a.top * b.bottom
     prove 2 * b.top * a.bottom < (2 * near_b + grid.spacing) * a.bottom * b.bottom
-    prove near_a < near_b + grid.spacing
   }
 }
 
@@ -92,15 +91,11 @@ pub proof fn path_joins_ends(grid: Grid, lines: [Line], line: Line, path: [Point
   } by {
     meets_at(grid, line, first, Fraction { top: 0, bottom: 1 })
     meets_at(grid, line, last, Fraction { top: 1, bottom: 1 })
-    prove is_hot(grid, lines, first) and is_hot(grid, lines, last)
     prove path.count_of(first) == 1 and path.count_of(last) == 1
-    prove path.has(first) and path.has(last)
-    is_on_the_way(grid, lines, line, path, 0)
     is_on_the_way(grid, lines, line, path, path.size - 1)
     lies_between_ends(grid, line, first, last, path[0])
     lies_between_ends(grid, line, first, last, path[path.size - 1])
     prove path[0] == first and path[path.size - 1] == last
-    if path.size > 1 { has_no_repeat(path, 0, path.size - 1) }
   }
 }
 
@@ -108,16 +103,11 @@ pub proof fn is_on_the_way(grid: Grid, lines: [Line], line: Line, path: [Point],
   require is_path(grid, lines, line, path), 0 <= at < path.size
   claim grid.has(path[at]) and is_hot(grid, lines, path[at]) and grid.meets(line, Rect.at(path[at]))
   claim path.count_of(path[at]) == 1
-
-  prove path.count_of(path[at]) > 0
 }
 
 pub proof fn has_no_repeat(path: [Point], i: Int, j: Int) {
   require 0 <= i < j < path.size, path.count_of(path[i]) == 1
   claim path[i] != path[j]
-
-  prove path == path[..j] + path[j..]
-  prove path[..j].count_of(path[i]) > 0 and path[j..].count_of(path[j]) > 0
 }
 
 proof fn lies_between_ends(grid: Grid, line: Line, first: Point, last: Point, center: Point) {

@@ -31,12 +31,6 @@ pub proof fn neighbors_make_a_step(grid: Grid, lines: [Line], line: Line, path: 
 
   squares.is_on_the_way(grid, lines, line, path, at - 1)
   squares.is_on_the_way(grid, lines, line, path, at)
-  squares.has_no_repeat(path, at - 1, at)
-  prove every center: Point {
-    if is_hot(grid, lines, center) and grid.meets(line, Rect.at(center)) { path.has(center) }
-  } by {
-    prove path.count_of(center) == 1
-  }
 }
 
 // The part of a line from `start / scale` to `end / scale` of the way along it, which became
@@ -93,7 +87,6 @@ pub proof fn step_has_a_stretch(grid: Grid, line: Line, step: Line) {
     }
   } by {
     stretch_fits(grid, line, step, t, u)
-    prove stretch_between(line, step, t, u).became(grid, line, step)
   }
 }
 
@@ -144,19 +137,6 @@ proof fn bands_are_convex(
     grid.band_holds(to, to, last, scale),
     part.is_from_0_to_1()
   claim is_around(grid, mix(from, to, part), mix(first, last, part), scale, part.bottom)
-
-  mix_is_between(
-    2 * (first - from * scale),
-    2 * (last - to * scale),
-    -grid.spacing * scale,
-    grid.spacing * scale,
-    part,
-  )
-}
-
-proof fn mix_is_between(a: Int, b: Int, low: Int, high: Int, part: Fraction) {
-  require low <= a < high, low <= b < high, part.is_from_0_to_1()
-  claim low * part.bottom <= mix(a, b, part) < high * part.bottom
 }
 
 pub proof fn stretch_follows_step(grid: Grid, stretch: Stretch, part: Fraction) {
@@ -210,7 +190,6 @@ pub proof fn passes_only_ends(
   if grid.covers(Rect.at(center), stretch.at(part)) {
     (line, step, time) = (stretch.line, stretch.step, stretch.time(part))
     stretch_follows_step(grid, stretch, part)
-    squares.meets_at(grid, line, center, time)
     squares.passes_in_order(
       grid,
       line,
@@ -324,7 +303,6 @@ pub proof fn path_is_near_and_on_grid(grid: Grid, lines: [Line], line: Line, pat
       and is_hot(grid, lines, path[at])
       and stays_near(grid.spacing, Line { from: path[max(at - 1, 0)], to: path[at] }, line)
   } by {
-    squares.is_on_the_way(grid, lines, line, path, max(at - 1, 0))
     squares.is_on_the_way(grid, lines, line, path, at)
     piece_stays_near(grid, line, Line { from: path[max(at - 1, 0)], to: path[at] })
   }

@@ -54,9 +54,6 @@ pub proof fn zero_survives(one: Gap, other: Gap, place: Place) {
   claim not moved_zero(one, other, place).is_on_border() and other.determinant() != 0
 
   halfway = slide(place, one.x, other.y)
-  prove every edge: Place {
-    if edge.is_on_border() { agree_at(one, other, edge) }
-  }
 
   slide_finds_zero(place, one.x, one.y, other.y)
   slide_finds_zero(halfway, other.y, one.x, other.x)
@@ -72,10 +69,6 @@ proof fn zero_is_single(one: Gap, other: Gap, place: Place) {
   exit_is_on_border(place, heading)
   value_at_exit(place, heading, other.x)
   value_at_exit(place, heading, other.y)
-  prove agree_at(one, other, exit(place, heading))
-  prove if other.determinant() == 0 {
-    other.x.change(heading) == 0 and other.y.change(heading) == 0
-  }
 }
 
 spec data Heading { a: Int, b: Int }
@@ -132,9 +125,6 @@ proof fn exit_is_on_border(place: Place, heading: Heading) {
 proof fn value_at_exit(place: Place, heading: Heading, f: Linear) {
   require f.at(place) == 0
   claim f.at(exit(place, heading)) == f.change(heading) * trip(place, heading).room
-
-  prove f.at(exit(place, heading))
-    == f.at(place) * trip(place, heading).speed + f.change(heading) * trip(place, heading).room
 }
 
 // Moves along the line on which `kept` is zero, to where `wanted` is zero too.
@@ -154,6 +144,8 @@ proof fn slide_finds_zero(place: Place, kept: Linear, guide: Linear, wanted: Lin
   claim Gap { x: kept, y: wanted }.is_zero_at(slide(place, kept, wanted))
 
   (forward, backward) = (level(kept), level(kept).opposite())
+
+  // The line leaves the square at two places, where `kept` is still zero.
   exit_is_on_border(place, forward)
   exit_is_on_border(place, backward)
   value_at_exit(place, forward, kept)
@@ -162,10 +154,9 @@ proof fn slide_finds_zero(place: Place, kept: Linear, guide: Linear, wanted: Lin
   value_at_exit(place, backward, guide)
   (front, back) = (exit(place, forward), exit(place, backward))
   prove kept.at(front) == 0 and kept.at(back) == 0
-  prove have_same_sign(guide.at(front), wanted.at(front))
-    and have_same_sign(guide.at(back), wanted.at(back))
-  prove guide.change(backward) == -guide.change(forward)
-  prove have_same_sign(guide.at(front), -guide.at(back))
+
+  // This is why there's a zero between them.
+  prove have_same_sign(wanted.at(front), -wanted.at(back))
   zero_is_between(front, back, kept, wanted)
 }
 
@@ -193,6 +184,5 @@ proof fn zero_is_between(front: Place, back: Place, kept: Linear, wanted: Linear
   claim Gap { x: kept, y: wanted }.is_zero_at(zero_between(front, back, wanted))
 
   (at_front, at_back) = (wanted.at(front), wanted.at(back))
-  blend_is_linear(front, max(at_back, -at_back), back, max(at_front, -at_front), kept)
   blend_is_linear(front, max(at_back, -at_back), back, max(at_front, -at_front), wanted)
 }
