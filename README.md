@@ -68,9 +68,9 @@ The time grows with the number of segments, the pairs that cross and the steps i
 
 | Drawing | Segments | Edges | Time |
 |-|-:|-:|-:|
-| Short strokes, scattered | 1,000,000 | 1,400,000 | 12 s |
+| Short strokes, scattered | 1,000,000 | 1,400,000 | 11 s |
 | Long parallel diagonals | 1,000,000 | 1,000,000 | 5 s |
-| Long lines in a tangle | 3,000 | 1,100,000 | 1.5 s |
-| Lines that all cross at one point | 10,000 | 20,000 | 7 s |
+| Long lines in a tangle | 3,000 | 1,100,000 | 1.2 s |
+| Lines that all cross at one point | 10,000 | 20,000 | 5 s |
 
 The whole run peaks at 1.2 GB. At worst every pair of segments is looked at, as in the last row. Crossings of segments that span more than 2^40 units use big integers, which are slower.
