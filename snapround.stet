@@ -71,6 +71,11 @@ pub fn round(segments: [Segment], spacing: Int) -> Rounded fails Problem {
   claim terminates
   claim never panics except ["deep recursion"]
   claim fails == (spacing < 1 or any segment in segments { not is_in_range(segment, spacing) })
+  claim if spacing < 1 { fails :bad_spacing(spacing) }
+  claim if spacing >= 1 and fails {
+    fails :out_of_range(index) and is_first_out_of_range(segments, spacing, index)
+  }
+
   claim if succeeds { follows_hot_squares(segments, spacing, result.paths) }
   claim if succeeds { keeps_ends(segments, spacing, result.paths) }
   claim if succeeds { is_on_grid(spacing, result.paths) }
@@ -152,6 +157,12 @@ fn collapses(segments: [Segment], paths: [List<Point>]) -> List<Collapsed> {
 
 spec fn is_in_range(segment: Segment, spacing: Spacing) -> Bool {
   Grid { spacing }.has_squares_for(segment.line())
+}
+
+spec fn is_first_out_of_range(segments: [Segment], spacing: Spacing, index: Int) -> Bool {
+  0 <= index < segments.size
+    and not is_in_range(segments[index], spacing)
+    and every earlier in 0..index { is_in_range(segments[earlier], spacing) }
 }
 
 spec fn follows_hot_squares(segments: [Segment], spacing: Spacing, paths: [List<Point>]) -> Bool {

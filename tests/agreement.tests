@@ -1,14 +1,14 @@
-// The package gives the model's paths.
+// The package gives the model's paths and failures.
 
 import snapround { Segment }
 import ./drawings { Fine }
 import ./model
 
 fn expect_agreement(segments: [Segment], spacing: Int) {
-  if model.paths(segments, spacing) is some(paths) {
-    expect snapround.round(segments, spacing).paths == paths
+  if model.first_out_of_range(segments, spacing) is some(index) {
+    expect snapround.round(segments, spacing) fails :out_of_range(index)
   } else {
-    expect snapround.round(segments, spacing) fails :out_of_range(_)
+    expect snapround.round(segments, spacing).paths == model.paths(segments, spacing)
   }
 }
 

@@ -1,6 +1,6 @@
 // Drawings that are small enough to work out by hand.
 
-import snapround { Collapsed, Edge, Original, Point, Rounded, Segment }
+import snapround { Collapsed, Edge, Original, Point, Problem, Rounded, Segment }
 
 fn segment(label: Str, x1: Int, y1: Int, x2: Int, y2: Int) -> Segment {
   Segment(label, Point(x1, y1), Point(x2, y2))
@@ -60,7 +60,8 @@ test "an empty drawing stays empty" {
 
 test "a spacing below 1 is refused" {
   expect snapround.round([], 0) fails :bad_spacing(0)
-  expect snapround.round([], Int.min_value()) fails :bad_spacing(_)
+  expect snapround.round([], Int.min_value()) fails :bad_spacing(lowest)
+    and lowest == Int.min_value()
   expect snapround.round([segment("far", 0, 0, Int.max_value(), 0)], -10) fails :bad_spacing(-10)
 }
 
@@ -69,4 +70,19 @@ test "a segment that would round out of Int's range is named" {
   expect snapround.round(drawing, 10) fails :out_of_range(1)
   expect snapround.round(drawing[..] + drawing, 10) fails :out_of_range(1)
   expect snapround.round(drawing, 7).paths[1].last() == Point(Int.max_value(), 0)
+}
+
+test "either end can be out of range, in any direction" {
+  // On a grid of 10, these are the first coordinates that round too far.
+  far = each(Int.max_value() - 2, Int.min_value() + 2)
+  near = far - far.sign()
+  (x1, y1, x2, y2) = each((far, 0, 0, 0), (0, far, 0, 0), (0, 0, far, 0), (0, 0, 0, far))
+  drawing = [segment("near", near, near, near, near), segment("far", x1, y1, x2, y2)]
+  expect snapround.round(drawing, 10) fails :out_of_range(1)
+}
+
+test "a failure's message has its number" {
+  expect "{Problem.bad_spacing(-3)}" == "the grid's spacing has to be at least 1, and is -3"
+  expect "{Problem.out_of_range(4)}"
+    == "the segment at index 4 rounds to a point outside Int's range"
 }

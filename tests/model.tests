@@ -8,6 +8,13 @@ pub fn stroke(from: Point, to: Point) -> Stroke {
   Stroke { start, step: vector(to.x, to.y).minus(start) }
 }
 
+// Returns the index of the first segment with an end whose square's center doesn't fit in an Int.
+pub fn first_out_of_range(segments: [Segment], spacing: Int) -> Int? {
+  segments.find_where(segment => {
+    [segment.from, segment.to].any(end => square_of(vector(end.x, end.y), spacing) is none)
+  })
+}
+
 // Returns each segment's path, or none if a hot square's center doesn't fit in an Int.
 pub fn paths(segments: [Segment], spacing: Int) -> List<List<Point>>? {
   strokes = segments.map(segment => stroke(segment.from, segment.to))
