@@ -9,7 +9,7 @@
 2. Edges meet only at their ends: none crosses, overlaps or runs through the end of another.
 3. No line strays more than half a square's diagonal from its original.
 4. A segment goes through the center of every hot square that it passes, in order, and through no others. A square is hot if it holds an endpoint or a crossing.
-5. No segment is lost. It's either reported as collapsed, or listed on exactly the edges that it runs along.
+5. No segment is lost. It's either reported once as collapsed, or listed once on each edge that it runs along and on no others.
 6. The answer is exact for any coordinates, however large.
 
 ## Other rules

@@ -83,6 +83,11 @@ pub fn round(segments: [Segment], spacing: Int) -> Rounded fails Problem {
   claim if succeeds { meet_only_at_ends(result.edges, result.paths) }
   claim if succeeds { are_steps_of(segments, result.paths, result.edges) }
   claim if succeeds { are_collapses_of(segments, result.paths, result.collapsed) }
+  claim if succeeds {
+    every edge in result.edges { has_rising_originals(edge) }
+  }
+
+  claim if succeeds { have_rising_indexes(result.collapsed) }
 
   grid = Grid { spacing: Spacing.of(spacing) else fail :bad_spacing(spacing) }
   lines = segments.map(segment => segment.line())
@@ -100,6 +105,10 @@ pub fn round(segments: [Segment], spacing: Int) -> Rounded fails Problem {
     steps.path_is_near_and_on_grid(grid, lines, line, paths[at])
   }
 
+  prove every at, path in paths { squares.has_no_repeats(path) } by {
+    squares.path_has_no_repeats(grid, lines, lines[at], path)
+  }
+
   edges = shared_edges(segments, paths)
   proof edges_are_planar(grid, segments, lines, paths, edges)
   Rounded { edges, collapsed: collapses(segments, paths), paths }
@@ -108,11 +117,17 @@ pub fn round(segments: [Segment], spacing: Int) -> Rounded fails Problem {
 // Makes one edge of all the steps between the same two points.
 fn shared_edges(segments: [Segment], paths: [List<Point>]) -> List<Edge> {
   proved require paths.size == segments.size
+  proved require every path in paths { squares.has_no_repeats(path) }
   claim are_steps_of(segments, paths, result)
+  claim every edge in result { has_rising_originals(edge) }
 
   var edges = List<Edge>(), positions = Map<Line, Int>()
   for index, path in paths {
     invariant is_index_of(positions, edges), lists_only_steps(segments, paths, edges)
+    invariant every edge in edges { has_rising_originals(edge) }
+    invariant every edge in edges {
+      every original in edge.originals { original.index < index }
+    }
 
     for step in 1..path.size {
       invariant is_index_of(positions, edges), lists_only_steps(segments, paths, edges)
@@ -121,6 +136,13 @@ fn shared_edges(segments: [Segment], paths: [List<Point>]) -> List<Edge> {
       }
 
       invariant every at in 1..step { lists(edges, index, path[at - 1], path[at]) }
+      invariant every edge in edges { has_rising_originals(edge) }
+      invariant every edge in edges {
+        every original in edge.originals {
+          original.index < index
+            or original.index == index and any at in 1..step { joins(edge, path[at - 1], path[at]) }
+        }
+      }
 
       (start, end) = (path[step - 1], path[step])
       is_reversed = end < start
@@ -142,6 +164,7 @@ fn shared_edges(segments: [Segment], paths: [List<Point>]) -> List<Edge> {
 fn collapses(segments: [Segment], paths: [List<Point>]) -> List<Collapsed> {
   proved require paths.size == segments.size
   claim are_collapses_of(segments, paths, result)
+  claim have_rising_indexes(result)
 
   var collapsed = List<Collapsed>()
   for index, path in paths {
@@ -266,4 +289,23 @@ spec fn are_collapses_of(segments: [Segment], paths: [List<Point>], reports: [Co
         any report in reports { report.index == index }
       }
     }
+}
+
+// Whether the originals are in the order of the segments, with none listed twice.
+spec fn has_rising_originals(edge: Edge) -> Bool {
+  every i in 0..edge.originals.size {
+    every j in 0..i { edge.originals[j].index < edge.originals[i].index }
+  }
+}
+
+// Whether the reports are in the order of the segments, with none listed twice.
+spec fn have_rising_indexes(reports: [Collapsed]) -> Bool {
+  every i in 0..reports.size {
+    every j in 0..i { reports[j].index < reports[i].index }
+  }
+}
+
+// Whether the edge is between these two points, in either direction.
+spec fn joins(edge: Edge, a: Point, b: Point) -> Bool {
+  (edge.from == a and edge.to == b) or (edge.from == b and edge.to == a)
 }

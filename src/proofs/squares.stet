@@ -105,7 +105,25 @@ pub proof fn is_on_the_way(grid: Grid, lines: [Line], line: Line, path: [Point],
   claim path.count_of(path[at]) == 1
 }
 
-pub proof fn has_no_repeat(path: [Point], i: Int, j: Int) {
+pub spec fn has_no_repeats(path: [Point]) -> Bool {
+  every i in 0..path.size {
+    every j in 0..i { path[j] != path[i] }
+  }
+}
+
+pub proof fn path_has_no_repeats(grid: Grid, lines: [Line], line: Line, path: [Point]) {
+  require is_path(grid, lines, line, path)
+  claim has_no_repeats(path)
+
+  prove every i in 0..path.size {
+    every j in 0..i { path[j] != path[i] }
+  } by {
+    is_on_the_way(grid, lines, line, path, j)
+    has_no_repeat(path, j, i)
+  }
+}
+
+proof fn has_no_repeat(path: [Point], i: Int, j: Int) {
   require 0 <= i < j < path.size, path.count_of(path[i]) == 1
   claim path[i] != path[j]
 }
