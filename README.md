@@ -51,6 +51,7 @@ These are claims of `round`, and hold for every drawing.
 - A path has the center of each hot square that its segment passes, once and in order, and nothing else. It starts and ends in the squares of the segment's ends.
 - A segment is reported as collapsed exactly when both its ends are in one square.
 - The edges are just the steps of the paths. Each lists the segments that take that step and no others, with their labels and directions.
+- The edges come in the order that the segments first reach them.
 - No segment is listed twice on an edge, or twice as collapsed. Both lists are in the order of the segments.
 - The call fails only in the two cases above, and always does then. A bad spacing is reported first, with its value. Otherwise the index is that of the first segment that's out of range.
 - The call ends, and doesn't overflow or panic, given enough memory and stack.
@@ -59,10 +60,9 @@ src/proofs/ has the arguments, and planarity.stet there explains why edges can't
 
 ## What's only tested
 - That every point of a segment is also within half a diagonal of its path.
-- The order of the edges.
 - That a segment's path doesn't depend on the order or the direction of the segments.
 
-The tests also compare the paths with a slow model in exact fractions.
+The tests also compare the whole result with a slow model in exact fractions.
 
 ## Speed
 The time grows with the number of segments, the pairs that cross and the steps in the paths. bench/main.stet measured these on one core:

@@ -82,6 +82,7 @@ pub fn round(segments: [Segment], spacing: Int) -> Rounded fails Problem {
   claim if succeeds { never_strays(segments, spacing, result.paths) }
   claim if succeeds { meet_only_at_ends(result.edges, result.paths) }
   claim if succeeds { are_steps_of(segments, result.paths, result.edges) }
+  claim if succeeds { are_in_order_reached(result.paths, result.edges) }
   claim if succeeds { are_collapses_of(segments, result.paths, result.collapsed) }
   claim if succeeds {
     every edge in result.edges { has_rising_originals(edge) }
@@ -119,11 +120,14 @@ fn shared_edges(segments: [Segment], paths: [List<Point>]) -> List<Edge> {
   proved require paths.size == segments.size
   proved require every path in paths { squares.has_no_repeats(path) }
   claim are_steps_of(segments, paths, result)
+  claim are_in_order_reached(paths, result)
   claim every edge in result { has_rising_originals(edge) }
 
   var edges = List<Edge>(), positions = Map<Line, Int>()
   for index, path in paths {
     invariant is_index_of(positions, edges), lists_only_steps(segments, paths, edges)
+    invariant are_in_order_reached(paths, edges)
+    invariant every edge in edges { is_reached_before(paths, edge, index, 0) }
     invariant every edge in edges { has_rising_originals(edge) }
     invariant every edge in edges {
       every original in edge.originals { original.index < index }
@@ -136,6 +140,8 @@ fn shared_edges(segments: [Segment], paths: [List<Point>]) -> List<Edge> {
       }
 
       invariant every at in 1..step { lists(edges, index, path[at - 1], path[at]) }
+      invariant are_in_order_reached(paths, edges)
+      invariant every edge in edges { is_reached_before(paths, edge, index, step) }
       invariant every edge in edges { has_rising_originals(edge) }
       invariant every edge in edges {
         every original in edge.originals {
@@ -302,6 +308,30 @@ spec fn has_rising_originals(edge: Edge) -> Bool {
 spec fn have_rising_indexes(reports: [Collapsed]) -> Bool {
   every i in 0..reports.size {
     every j in 0..i { reports[j].index < reports[i].index }
+  }
+}
+
+// Whether, by the time that any step takes an edge, each earlier edge has been taken.
+spec fn are_in_order_reached(paths: [List<Point>], edges: [Edge]) -> Bool {
+  every i in 0..edges.size {
+    every j in 0..i {
+      every index, path in paths {
+        every step in 1..path.size {
+          if joins(edges[i], path[step - 1], path[step]) {
+            is_reached_before(paths, edges[j], index, step)
+          }
+        }
+      }
+    }
+  }
+}
+
+// Whether the edge is taken by a path before the one at `index`, or by that one before `step`.
+spec fn is_reached_before(paths: [List<Point>], edge: Edge, index: Int, step: Int) -> Bool {
+  any earlier, path in paths {
+    any at in 1..path.size {
+      (earlier < index or (earlier == index and at < step)) and joins(edge, path[at - 1], path[at])
+    }
   }
 }
 

@@ -1,4 +1,4 @@
-// The package gives the model's paths and failures.
+// The package gives the model's results and failures.
 
 import snapround { Segment }
 import ./drawings { Fine }
@@ -8,7 +8,7 @@ fn expect_agreement(segments: [Segment], spacing: Int) {
   if model.first_out_of_range(segments, spacing) is some(index) {
     expect snapround.round(segments, spacing) fails :out_of_range(index)
   } else {
-    expect snapround.round(segments, spacing).paths == model.paths(segments, spacing)
+    expect snapround.round(segments, spacing) == model.round(segments, spacing)
   }
 }
 

@@ -1,6 +1,6 @@
 // Snap rounding as SPEC.md words it, slowly, in fractions. It calls none of the package's code.
 
-import snapround { Point, Segment }
+import snapround { Collapsed, Edge, Original, Point, Rounded, Segment }
 import ./fractions { Fraction, Stroke, Vector, vector, whole }
 
 pub fn stroke(from: Point, to: Point) -> Stroke {
@@ -15,8 +15,40 @@ pub fn first_out_of_range(segments: [Segment], spacing: Int) -> Int? {
   })
 }
 
-// Returns each segment's path, or none if a hot square's center doesn't fit in an Int.
-pub fn paths(segments: [Segment], spacing: Int) -> List<List<Point>>? {
+// Returns the whole result, or none if a hot square's center doesn't fit in an Int.
+pub fn round(segments: [Segment], spacing: Int) -> Rounded? {
+  all = try paths(segments, spacing)
+
+  // Every step is an edge of its own at first.
+  var steps = List<Edge>(), collapsed = List<Collapsed>()
+  for index, segment in segments {
+    (label, points) = (segment.label, all[index])
+    if points.size == 1 { collapsed.push(Collapsed { index, label, at: points[0] }) }
+    for at in 1..points.size {
+      ends = [points[at - 1], points[at]].sorted_by(point => (point.x, point.y))
+      original = Original { index, label, is_reversed: ends[0] == points[at] }
+      steps.push(Edge { from: ends[0], to: ends[1], originals: [original] })
+    }
+  }
+
+  Rounded { edges: merged(steps), collapsed, paths: all }
+}
+
+// The first step between two points keeps its place, and takes the originals of the rest.
+fn merged(steps: [Edge]) -> List<Edge> {
+  var edges = List<Edge>()
+  for at, step in steps {
+    if steps[..at].any(other => have_same_ends(step, other)) { continue }
+    alike = steps.filter(other => have_same_ends(step, other))
+    edges.push(Edge { ..step, originals: alike.flat_map(other => other.originals) })
+  }
+
+  edges
+}
+
+fn have_same_ends(a: Edge, b: Edge) -> Bool { a.from == b.from and a.to == b.to }
+
+fn paths(segments: [Segment], spacing: Int) -> List<List<Point>>? {
   strokes = segments.map(segment => stroke(segment.from, segment.to))
   var hot = Set<Point>()
   for at, one in strokes {
