@@ -48,7 +48,8 @@ These are claims of `round`, and hold for every drawing.
 - Every vertex lies exactly on the grid.
 - Edges meet only at their ends. No two cross or join the same points, and none runs through a vertex, even a collapsed segment's.
 - Every point of a path, and not just its vertices, is within half a square's diagonal of its segment.
-- A path has the center of each hot square that its segment passes, once and in order, and nothing else. It starts and ends in the squares of the segment's ends.
+- A path has the center of each hot square that its segment passes, once, and nothing else. It starts and ends in the squares of the segment's ends.
+- A path is in order of distance along its segment, which has left each vertex's square for good before it enters the next.
 - A segment is reported as collapsed exactly when both its ends are in one square.
 - The edges are just the steps of the paths. Each lists the segments that take that step and no others, with their labels and directions.
 - The edges come in the order that the segments first reach them.

@@ -77,6 +77,7 @@ pub fn round(segments: [Segment], spacing: Int) -> Rounded fails Problem {
   }
 
   claim if succeeds { follows_hot_squares(segments, spacing, result.paths) }
+  claim if succeeds { go_forward(segments, spacing, result.paths) }
   claim if succeeds { keeps_ends(segments, spacing, result.paths) }
   claim if succeeds { is_on_grid(spacing, result.paths) }
   claim if succeeds { never_strays(segments, spacing, result.paths) }
@@ -95,6 +96,10 @@ pub fn round(segments: [Segment], spacing: Int) -> Rounded fails Problem {
   if lines.find_where(line => not grid.can_snap(line)) is some(index) { fail :out_of_range(index) }
 
   paths = routes.paths(grid, lines)
+  prove every at, line in lines { squares.goes_forward(grid, line, paths[at]) } by {
+    squares.path_goes_forward(grid, lines, line, paths[at])
+  }
+
   prove every at, line in lines { squares.joins_ends(grid, line, paths[at]) } by {
     squares.path_joins_ends(grid, lines, line, paths[at])
   }
@@ -196,8 +201,15 @@ spec fn is_first_out_of_range(segments: [Segment], spacing: Spacing, index: Int)
 
 spec fn follows_hot_squares(segments: [Segment], spacing: Spacing, paths: [List<Point>]) -> Bool {
   lines = segments.map(segment => segment.line())
-  paths.size == lines.size
-    and every at, line in lines { routes.is_path(Grid { spacing }, lines, line, paths[at]) }
+  paths.size == lines.size and every at, line in lines {
+    routes.has_passed_squares(Grid { spacing }, lines, line, paths[at])
+  }
+}
+
+spec fn go_forward(segments: [Segment], spacing: Spacing, paths: [List<Point>]) -> Bool {
+  paths.size == segments.size and every at, segment in segments {
+    squares.goes_forward(Grid { spacing }, segment.line(), paths[at])
+  }
 }
 
 spec fn keeps_ends(segments: [Segment], spacing: Spacing, paths: [List<Point>]) -> Bool {

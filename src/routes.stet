@@ -81,14 +81,19 @@ fn add_passed(edit passed: List<Point>, grid: Grid, line: Line, centers: Tree) {
 
 // Claims are written in the terms below.
 
-// Whether the path has each hot square that the line meets, once and in order, and nothing else.
 pub spec fn is_path(grid: Grid, lines: [Line], line: Line, path: [Point]) -> Bool {
-  is_in_order(line, path) and every center: Point {
+  is_in_order(line, path) and has_passed_squares(grid, lines, line, path)
+}
+
+// Whether the path has each hot square that the line meets, once, and nothing else.
+pub spec fn has_passed_squares(grid: Grid, lines: [Line], line: Line, path: [Point]) -> Bool {
+  every center: Point {
     path.count_of(center)
       == if hot.is_hot(grid, lines, center) and grid.meets(line, Rect.at(center)) { 1 } else { 0 }
   }
 }
 
+// This is the code's own order. `squares.goes_forward` is the one that callers are promised.
 pub spec fn is_in_order(line: Line, path: [Point]) -> Bool {
   every i in 0..path.size {
     every j in 0..i { not line.reaches_first(path[i], path[j]) }

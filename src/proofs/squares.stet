@@ -7,6 +7,11 @@ import ../routes { is_path }
 
 pub spec fn is_no_later(t: Fraction, u: Fraction) -> Bool { t.top * u.bottom <= u.top * t.bottom }
 
+// Whether the line is in the square of `center` when it's `t` of the way along.
+pub spec fn is_time_in(grid: Grid, line: Line, center: Point, t: Fraction) -> Bool {
+  t.is_from_0_to_1() and grid.covers(Rect.at(center), line.at(t))
+}
+
 // A smaller number never rounds to a larger one.
 proof fn rounding_keeps_order(grid: Grid, a: Fraction, b: Fraction, near_a: Int, near_b: Int) {
   require a.bottom > 0, b.bottom > 0, near_a % grid.spacing == 0, near_b % grid.spacing == 0
@@ -126,6 +131,53 @@ pub proof fn path_has_no_repeats(grid: Grid, lines: [Line], line: Line, path: [P
 proof fn has_no_repeat(path: [Point], i: Int, j: Int) {
   require 0 <= i < j < path.size, path.count_of(path[i]) == 1
   claim path[i] != path[j]
+}
+
+// Whether each spot of the line in a vertex's square is farther along it than each spot in an
+// earlier vertex's square.
+pub spec fn goes_forward(grid: Grid, line: Line, path: [Point]) -> Bool {
+  every i in 0..path.size {
+    every j in 0..i { leaves_before_entering(grid, line, path[j], path[i]) }
+  }
+}
+
+spec fn leaves_before_entering(grid: Grid, line: Line, first: Point, second: Point) -> Bool {
+  every t: Fraction {
+    every u: Fraction {
+      if is_time_in(grid, line, first, t) and is_time_in(grid, line, second, u) {
+        t.top * u.bottom < u.top * t.bottom
+      }
+    }
+  }
+}
+
+pub proof fn path_goes_forward(grid: Grid, lines: [Line], line: Line, path: [Point]) {
+  require is_path(grid, lines, line, path)
+  claim goes_forward(grid, line, path)
+
+  path_has_no_repeats(grid, lines, line, path)
+  prove every i in 0..path.size {
+    every j in 0..i { leaves_before_entering(grid, line, path[j], path[i]) }
+  } by {
+    is_on_the_way(grid, lines, line, path, i)
+    is_on_the_way(grid, lines, line, path, j)
+    first_reached_is_left_first(grid, line, path[j], path[i])
+  }
+}
+
+proof fn first_reached_is_left_first(grid: Grid, line: Line, first: Point, second: Point) {
+  require grid.has(first), grid.has(second), line.reaches_first(first, second)
+  claim leaves_before_entering(grid, line, first, second)
+
+  prove every t: Fraction {
+    every u: Fraction {
+      if is_time_in(grid, line, first, t) and is_time_in(grid, line, second, u) {
+        not is_no_later(u, t)
+      }
+    }
+  } by {
+    passes_in_order(grid, line, u, t, second, first)
+  }
 }
 
 proof fn lies_between_ends(grid: Grid, line: Line, first: Point, last: Point, center: Point) {

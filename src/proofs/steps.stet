@@ -7,7 +7,7 @@ import ../geometry { Fraction, Line, Point, Rect, Spot }
 import ../grid { Grid }
 import ../hot { is_hot }
 import ../routes { is_path }
-import ./squares { mix }
+import ./squares { is_time_in, mix }
 
 // Whether `step` joins two hot squares that `line` passes, with none between them.
 pub spec fn is_step(grid: Grid, lines: [Line], line: Line, step: Line) -> Bool {
@@ -88,10 +88,6 @@ pub proof fn step_has_a_stretch(grid: Grid, line: Line, step: Line) {
   } by {
     stretch_fits(grid, line, step, t, u)
   }
-}
-
-pub spec fn is_time_in(grid: Grid, line: Line, center: Point, t: Fraction) -> Bool {
-  t.is_from_0_to_1() and grid.covers(Rect.at(center), line.at(t))
 }
 
 pub proof fn rescaling_keeps_square(
