@@ -7,7 +7,7 @@
 ## Rules that must always hold
 1. Every vertex lies exactly on the grid.
 2. Edges meet only at their ends: none crosses, overlaps or runs through the end of another.
-3. No line strays more than half a square's diagonal from its original.
+3. No line strays more than half a square's diagonal from its original, and no part of the original is left farther than that from the line.
 4. A segment goes through the center of every hot square that it passes, in order, and through no others. A square is hot if it holds an endpoint or a crossing.
 5. No segment is lost. It's either reported once as collapsed, or listed once on each edge that it runs along and on no others.
 6. The answer is exact for any coordinates, however large.

@@ -47,7 +47,7 @@ Grid points are the multiples of `spacing`, and a coordinate that's exactly half
 These are claims of `round`, and hold for every drawing.
 - Every vertex lies exactly on the grid.
 - Edges meet only at their ends. No two cross or join the same points, and none runs through a vertex, even a collapsed segment's.
-- Every point of a path, and not just its vertices, is within half a square's diagonal of its segment.
+- Every point of a path, and not just its vertices, is within half a square's diagonal of its segment. Every point of the segment is that close to the path too.
 - A path has the center of each hot square that its segment passes, once, and nothing else. It starts and ends in the squares of the segment's ends.
 - A path is in order of distance along its segment, which has left each vertex's square for good before it enters the next.
 - A segment is reported as collapsed exactly when both its ends are in one square.
@@ -60,7 +60,6 @@ These are claims of `round`, and hold for every drawing.
 src/proofs/ has the arguments, and planarity.stet there explains why edges can't cross.
 
 ## What's only tested
-- That every point of a segment is also within half a diagonal of its path.
 - That a segment's path doesn't depend on the order or the direction of the segments.
 
 The tests also compare the whole result with a slow model in exact fractions.

@@ -14,6 +14,7 @@ part src/proofs/edges
 import ./src/geometry { Fraction, Line, are_crossing }
 import ./src/grid { Grid, Spacing }
 import ./src/hot
+import ./src/proofs/cover
 import ./src/proofs/planarity
 import ./src/proofs/squares
 import ./src/proofs/steps
@@ -109,6 +110,10 @@ pub fn round(segments: [Segment], spacing: Int) -> Rounded fails Problem {
       and every vertex in paths[at] { grid.has(vertex) }
   } by {
     steps.path_is_near_and_on_grid(grid, lines, line, paths[at])
+  }
+
+  prove every at, line in lines { cover.line_stays_near(spacing, line, paths[at]) } by {
+    cover.line_is_near_path(grid, lines, line, paths[at])
   }
 
   prove every at, path in paths { squares.has_no_repeats(path) } by {
@@ -225,8 +230,10 @@ spec fn is_on_grid(spacing: Spacing, paths: [List<Point>]) -> Bool {
 }
 
 spec fn never_strays(segments: [Segment], spacing: Spacing, paths: [List<Point>]) -> Bool {
-  paths.size == segments.size
-    and every at, segment in segments { steps.path_stays_near(spacing, paths[at], segment.line()) }
+  paths.size == segments.size and every at, segment in segments {
+    steps.path_stays_near(spacing, paths[at], segment.line())
+      and cover.line_stays_near(spacing, segment.line(), paths[at])
+  }
 }
 
 // Two different edges that overlap would have one's end inside the other, so that's covered too.

@@ -71,17 +71,20 @@ pub fn Stroke.meeting(self, other: Stroke) -> Fraction? {
   if t.is_from_0_to_1() and gap.cross(@step).over(turn).is_from_0_to_1() { t } else { none }
 }
 
-pub fn Stroke.squared_distance_to(self, point: Vector) -> Fraction {
+// The t at which this is nearest to the point.
+pub fn Stroke.nearest_to(self, point: Vector) -> Fraction {
   along = point.minus(@start).dot(@step)
   length = @step.dot(@step)
-  t = if along.sign() <= 0 {
+  if along.sign() <= 0 {
     whole(0)
   } else if along.compare(length) >= 0 {
     whole(1)
   } else {
     along.over(length)
   }
+}
 
-  gap = point.minus(@at(t))
+pub fn Stroke.squared_distance_to(self, point: Vector) -> Fraction {
+  gap = point.minus(@at(@nearest_to(point)))
   gap.dot(gap)
 }

@@ -45,9 +45,34 @@ fn expect_close(segment: Segment, path: [Point], spacing: Int) {
     expect pieces.any(piece => is_close(piece.squared_distance_to(original.at(t)), spacing))
   }
 
+  expect is_covered(segment, path, spacing)
   for gap in [stroke(segment.from, path[0]), stroke(segment.to, path[path.size - 1])] {
     expect is_close(gap.step.dot(gap.step), spacing)
   }
+}
+
+// Whether every point of the segment is near the path. If two points are near one straight piece,
+// so are all those between them. So it's enough to find a chain of such pairs from end to end.
+fn is_covered(segment: Segment, path: [Point], spacing: Int) -> Bool {
+  original = stroke(segment.from, segment.to)
+  var reached = whole(0)
+  for at in 0..=path.size {
+    piece = stroke(path[max(at - 1, 0)], path[min(at, path.size - 1)])
+    next = if at < path.size { original.nearest_to(piece.at(whole(1))) } else { whole(1) }
+    for t in [reached, next] {
+      if not is_close(piece.squared_distance_to(original.at(t)), spacing) { return false }
+    }
+
+    reached = next
+  }
+
+  true
+}
+
+test "a segment isn't covered by a path that's only near its ends and its quarters" {
+  segment = Segment("road", Point(0, 0), Point(400, 0))
+  expect is_covered(segment, [Point(0, 0), Point(50, 7), Point(100, 0), Point(400, 0)], 10)
+  expect not is_covered(segment, [Point(0, 0), Point(50, 8), Point(100, 0), Point(400, 0)], 10)
 }
 
 fn is_close(squared_distance: Fraction, spacing: Int) -> Bool {

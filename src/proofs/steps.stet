@@ -59,11 +59,11 @@ pub spec fn Stretch.fits(self, grid: Grid) -> Bool {
     and grid.covers(Rect.at(@step.to), @last())
 }
 
-spec fn stretch_between(line: Line, step: Line, t: Fraction, u: Fraction) -> Stretch {
+pub spec fn stretch_between(line: Line, step: Line, t: Fraction, u: Fraction) -> Stretch {
   Stretch { line, step, start: t.top * u.bottom, end: u.top * t.bottom, scale: t.bottom * u.bottom }
 }
 
-proof fn stretch_fits(grid: Grid, line: Line, step: Line, t: Fraction, u: Fraction) {
+pub proof fn stretch_fits(grid: Grid, line: Line, step: Line, t: Fraction, u: Fraction) {
   require is_time_in(grid, line, step.from, t), is_time_in(grid, line, step.to, u)
   claim stretch_between(line, step, t, u).fits(grid)
 
@@ -237,7 +237,7 @@ pub proof fn piece_stays_near(grid: Grid, line: Line, piece: Line) {
   }
 }
 
-proof fn around_is_near(grid: Grid, a: Spot, b: Spot, scale: Int) {
+pub proof fn around_is_near(grid: Grid, a: Spot, b: Spot, scale: Int) {
   require b.scale > 0, a.scale == scale * b.scale
   require is_around(grid, b.x, a.x, scale, b.scale), is_around(grid, b.y, a.y, scale, b.scale)
   claim are_near(grid.spacing, a, b)
