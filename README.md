@@ -46,12 +46,12 @@ Grid points are the multiples of `spacing`, and a coordinate that's exactly half
 ## What's proved
 These are claims of `round`, and hold for every drawing.
 - Every vertex lies exactly on the grid.
-- Edges meet only at their ends. No two cross or join the same points, and none runs through a vertex, even a collapsed segment's.
+- Edges meet only at their ends: a point that's on two edges is an end of both. So no two cross, overlap or join the same points. None runs through a vertex, even a collapsed segment's.
 - Every point of a path, and not just its vertices, is within half a square's diagonal of its segment. Every point of the segment is that close to the path too.
 - A path has the center of each hot square that its segment passes, once, and nothing else. It starts and ends in the squares of the segment's ends.
 - A path is in order of distance along its segment, which has left each vertex's square for good before it enters the next.
 - A segment is reported as collapsed exactly when both its ends are in one square.
-- The edges are just the steps of the paths. Each lists the segments that take that step and no others, with their labels and directions.
+- The edges are just the steps of the paths. Each lists the segments that take that step and no others, with their labels and directions. An edge's `from` is its lesser end.
 - The edges come in the order that the segments first reach them.
 - No segment is listed twice on an edge, or twice as collapsed. Both lists are in the order of the segments.
 - The call fails only in the two cases above, and always does then. A bad spacing is reported first, with its value. Otherwise the index is that of the first segment that's out of range.

@@ -14,6 +14,7 @@ part src/proofs/edges
 import ./src/geometry { Fraction, Line, are_crossing }
 import ./src/grid { Grid, Spacing }
 import ./src/hot
+import ./src/proofs/contact
 import ./src/proofs/cover
 import ./src/proofs/planarity
 import ./src/proofs/squares
@@ -83,6 +84,11 @@ pub fn round(segments: [Segment], spacing: Int) -> Rounded fails Problem {
   claim if succeeds { is_on_grid(spacing, result.paths) }
   claim if succeeds { never_strays(segments, spacing, result.paths) }
   claim if succeeds { meet_only_at_ends(result.edges, result.paths) }
+  claim if succeeds { share_only_ends(result.edges) }
+  claim if succeeds {
+    every edge in result.edges { starts_at_lesser_end(edge) }
+  }
+
   claim if succeeds { are_steps_of(segments, result.paths, result.edges) }
   claim if succeeds { are_in_order_reached(result.paths, result.edges) }
   claim if succeeds { are_collapses_of(segments, result.paths, result.collapsed) }
@@ -122,6 +128,7 @@ pub fn round(segments: [Segment], spacing: Int) -> Rounded fails Problem {
 
   edges = shared_edges(segments, paths)
   proof edges_are_planar(grid, segments, lines, paths, edges)
+  proof planar_edges_share_only_ends(segments, paths, edges)
   Rounded { edges, collapsed: collapses(segments, paths), paths }
 }
 
@@ -236,7 +243,6 @@ spec fn never_strays(segments: [Segment], spacing: Spacing, paths: [List<Point>]
   }
 }
 
-// Two different edges that overlap would have one's end inside the other, so that's covered too.
 spec fn meet_only_at_ends(edges: [Edge], paths: [List<Point>]) -> Bool {
   every edge in edges {
     edge.from != edge.to
@@ -245,6 +251,23 @@ spec fn meet_only_at_ends(edges: [Edge], paths: [List<Point>]) -> Bool {
         every vertex in path { not steps.runs_through(line_of(edge), vertex) }
       }
   }
+}
+
+// Whether each spot that's on two edges is an end of both. This doesn't rely on `are_crossing`,
+// which also decides what's hot.
+spec fn share_only_ends(edges: [Edge]) -> Bool {
+  every i, edge in edges {
+    every j, other in edges {
+      if i != j {
+        contact.meets_only_at_its_ends(line_of(edge), line_of(other))
+      }
+    }
+  }
+}
+
+// This is spelled out, since the code's `<` depends on the order of Point's fields.
+spec fn starts_at_lesser_end(edge: Edge) -> Bool {
+  edge.from.x < edge.to.x or (edge.from.x == edge.to.x and edge.from.y < edge.to.y)
 }
 
 spec fn line_of(edge: Edge) -> Line { Line { from: edge.from, to: edge.to } }

@@ -114,3 +114,20 @@ proof fn piece_avoids_center(grid: Grid, lines: [Line], piece: Line, center: Poi
     }
   }
 }
+
+proof fn planar_edges_share_only_ends(segments: [Segment], paths: [List<Point>], edges: [Edge]) {
+  require are_steps_of(segments, paths, edges), meet_only_at_ends(edges, paths)
+  claim share_only_ends(edges)
+
+  prove every i, edge in edges {
+    every j, other in edges {
+      if i != j {
+        contact.meets_only_at_its_ends(line_of(edge), line_of(other))
+      }
+    }
+  } by {
+    prove takes_step(segments, paths, edge.originals[0], edge.from, edge.to)
+    prove takes_step(segments, paths, other.originals[0], other.from, other.to)
+    contact.apart_pieces_meet_only_at_ends(line_of(edge), line_of(other))
+  }
+}

@@ -214,7 +214,7 @@ proof fn meeting_is_at_an_end(grid: Grid, lines: [Line], a: Stretch, b: Stretch,
 }
 
 // Zero if the lines are parallel.
-spec fn turn(a: Line, b: Line) -> Int {
+pub spec fn turn(a: Line, b: Line) -> Int {
   (a.to.x - a.from.x) * (b.to.y - b.from.y) - (a.to.y - a.from.y) * (b.to.x - b.from.x)
 }
 
@@ -249,7 +249,7 @@ proof fn meeting_is_a_crossing(
   same_time_same_square(grid, a, t, a.time_of_crossing(b), center)
 }
 
-proof fn meeting_separates(a: Line, b: Line, t: Fraction, u: Fraction) {
+pub proof fn meeting_separates(a: Line, b: Line, t: Fraction, u: Fraction) {
   require 0 < t.top < t.bottom, a.at(t) == b.at(u), turn(a, b) != 0
   claim b.lies_between_ends_of(a)
   claim a.time_of_crossing(b).top * t.bottom == t.top * a.time_of_crossing(b).bottom
