@@ -28,10 +28,17 @@ pub type Point = geometry.Point
 pub data Segment { label: Text, from: Point, to: Point }
 
 pub fn Segment.new(take label: Text, from: Point, to: Point) -> Segment {
+  claim result.label == old label and result.from == from and result.to == to
+
   Segment { label, from, to }
 }
 
-fn Segment.line(self) -> Line { Line { from: @from, to: @to } }
+fn Segment.line(self) -> Line {
+  // The claims of `round` call this too, so they wouldn't notice a slip in it.
+  claim result.from == @from and result.to == @to
+
+  Line { from: @from, to: @to }
+}
 
 // A drawing on the grid. Its coordinates are in the same units as the segments'.
 pub data Rounded {

@@ -7,7 +7,11 @@ pub data Point { x: Int, y: Int }
 // Points are ordered by x, and then by y.
 pub Point is Ordered
 
-pub fn Point.new(x: Int, y: Int) -> Point { Point { x, y } }
+pub fn Point.new(x: Int, y: Int) -> Point {
+  claim result.x == x and result.y == y
+
+  Point { x, y }
+}
 
 // The points from `from` to `to`, including both. The two may be equal.
 pub data Line { from: Point, to: Point }
@@ -15,7 +19,12 @@ pub data Line { from: Point, to: Point }
 // An upright rectangle, including its sides.
 pub data Rect { low: Point, high: Point }
 
-pub fn Rect.at(point: Point) -> Rect { Rect { low: point, high: point } }
+pub fn Rect.at(point: Point) -> Rect {
+  // Claims call this to name a square, so they wouldn't notice a slip in it.
+  claim result.low == point and result.high == point
+
+  Rect { low: point, high: point }
+}
 
 // The smallest rectangle that holds both.
 pub fn Rect.joined(self, other: Rect) -> Rect {
