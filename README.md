@@ -57,10 +57,12 @@ These are claims of `round`, and hold for every drawing.
 - The call fails only in the two cases above, and always does then. A bad spacing is reported first, with its value. Otherwise the index is that of the first segment that's out of range.
 - The call ends, and doesn't overflow or panic, given enough memory and stack.
 
+proved.stet has a law about two calls. Reordering, turning, relabeling or repeating the segments doesn't change whether the call succeeds, or any segment's path, except that a turned segment's is reversed.
+
 src/proofs/ has the arguments, and planarity.stet there explains why edges can't cross.
 
 ## What's only tested
-- That a segment's path doesn't depend on the order or the direction of the segments.
+- The wording of the failures' messages.
 
 The tests also compare the whole result with a slow model in exact fractions.
 

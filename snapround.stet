@@ -33,7 +33,7 @@ pub fn Segment.new(take label: Text, from: Point, to: Point) -> Segment {
   Segment { label, from, to }
 }
 
-fn Segment.line(self) -> Line {
+internal fn Segment.line(self) -> Line {
   // The claims of `round` call this too, so they wouldn't notice a slip in it.
   claim result.from == @from and result.to == @to
 

@@ -113,6 +113,9 @@ pub spec data Fraction { top: Int, bottom: Int }
 
 pub spec fn Fraction.is_from_0_to_1(self) -> Bool { @bottom > 0 and 0 <= @top <= @bottom }
 
+// One minus this.
+pub spec fn Fraction.rest(self) -> Fraction { Fraction { top: @bottom - @top, bottom: @bottom } }
+
 // The point `(x / scale, y / scale)`, which may lie between the integers.
 pub spec data Spot { x: Int, y: Int, scale: Int }
 
@@ -126,6 +129,8 @@ pub spec fn Line.at(self, t: Fraction) -> Spot {
     scale: t.bottom,
   }
 }
+
+pub spec fn Line.turned(self) -> Line { Line { from: @to, to: @from } }
 
 pub spec fn Rect.holds(self, point: Point) -> Bool {
   @low.x <= point.x <= @high.x and @low.y <= point.y <= @high.y

@@ -70,7 +70,11 @@ fn Grid.round_halves(self, halves: Halves) -> Int? {
     (result == n) == (n % @spacing == 0 and 2 * n - @spacing <= halves < 2 * n + @spacing)
   }
 
-  Int.of((halves + @spacing).floor_div(2 * i128(@spacing)) * @spacing)
+  // Going up by half a square makes it a matter of rounding down.
+  raised = (halves + @spacing).floor_div(2)
+  nearest = raised - raised.floor_mod(@spacing)
+  prove nearest % @spacing == 0
+  Int.of(nearest)
 }
 
 // Whether any point of the line is in the block of squares that are centered in `centers`.

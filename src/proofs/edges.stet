@@ -2,12 +2,10 @@
 
 part of snapround
 
-spec fn turned(line: Line) -> Line { Line { from: line.to, to: line.from } }
-
 spec fn is_step_either_way(grid: Grid, lines: [Line], piece: Line) -> Bool {
   any line in lines {
     planarity.is_step_of(grid, lines, line, piece)
-      or planarity.is_step_of(grid, lines, line, turned(piece))
+      or planarity.is_step_of(grid, lines, line, piece.turned())
   }
 }
 
@@ -85,11 +83,11 @@ proof fn pieces_never_cross(grid: Grid, lines: [Line], one: Line, other: Line) {
   }
 
   turning_keeps_crossings(other, one)
-  turning_keeps_crossings(other, turned(one))
+  turning_keeps_crossings(other, one.turned())
 }
 
 proof fn turning_keeps_crossings(a: Line, b: Line) {
-  claim are_crossing(a, b) == are_crossing(turned(a), b)
+  claim are_crossing(a, b) == are_crossing(a.turned(), b)
 }
 
 proof fn piece_avoids_center(grid: Grid, lines: [Line], piece: Line, center: Point) {
@@ -105,13 +103,7 @@ proof fn piece_avoids_center(grid: Grid, lines: [Line], piece: Line, center: Poi
   }
 
   prove every part: Fraction {
-    if steps.is_at(piece, part, center) {
-      steps.is_at(
-        turned(piece),
-        Fraction { top: part.bottom - part.top, bottom: part.bottom },
-        center,
-      )
-    }
+    if steps.is_at(piece, part, center) { steps.is_at(piece.turned(), part.rest(), center) }
   }
 }
 

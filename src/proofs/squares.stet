@@ -141,7 +141,7 @@ pub spec fn goes_forward(grid: Grid, line: Line, path: [Point]) -> Bool {
   }
 }
 
-spec fn leaves_before_entering(grid: Grid, line: Line, first: Point, second: Point) -> Bool {
+pub spec fn leaves_before_entering(grid: Grid, line: Line, first: Point, second: Point) -> Bool {
   every t: Fraction {
     every u: Fraction {
       if is_time_in(grid, line, first, t) and is_time_in(grid, line, second, u) {
