@@ -61,8 +61,17 @@ proved.stet has a law about two calls. Reordering, turning, relabeling or repeat
 
 src/proofs/ has the arguments, and planarity.stet there explains why edges can't cross.
 
+The proofs stop at these points:
+- They assume the claims of Stet's `big` and std, and that memory and stack don't run out.
+- "Every point" means every point that's a fraction of the way along a segment or an edge. That includes each crossing and each end of an overlap.
+- An edge may still pass very close to a vertex, and rounding a result again may change it.
+
+No rule is left to a check at run time. The code's few `panic` calls are proved to be unreachable.
+
 ## What's only tested
 - The wording of the failures' messages.
+- Speed. test/large.sh rounds the drawings below at full size, and fails if they take five minutes. Memory was only measured by hand.
+- That there's enough stack. The trees recurse, and a test builds one about as deep as an Int's width allows.
 
 The tests also compare the whole result with a slow model in exact fractions.
 
