@@ -50,7 +50,8 @@ pub data Rounded {
   paths: List<List<Point>>,
 }
 
-// A piece that one or more segments run along. `from < to`, comparing x and then y.
+// A piece that one or more segments run along. `from < to`, comparing x and then y. `originals` has
+// each of those segments once, in their own order.
 pub data Edge { from: Point, to: Point, originals: List<Original> }
 
 // A segment on an edge. `index` is its position among the segments, and `is_reversed` says that it

@@ -79,8 +79,6 @@ proof fn inside_is_run_through(line: Line, t: Fraction, point: Point) {
 proof fn parallel_meeting_is_in_line(a: Line, b: Line, t: Fraction, u: Fraction) {
   require t.bottom > 0, a.at(t) == b.at(u), turn(a, b) == 0
   claim a.turn_to(b.from) == 0 and a.turn_to(b.to) == 0
-
-  prove a.turn_to(b.from) * t.bottom == -turn(a, b) * u.top
 }
 
 // Points that are in line are in the order of `<`, so this is a fact about intervals.
@@ -97,8 +95,11 @@ proof fn overlap_has_an_end_inside(a: Line, b: Line, t: Fraction, u: Fraction) {
     or runs_through(b, a.from)
     or runs_through(b, a.to)
 
+  // Each starts before the other ends.
   starts_before_end(a, b, t, u)
   starts_before_end(b, a, u, t)
+
+  // So unless they're the same, one of the four ends is between the other piece's two.
   between_is_run_through(a, b.from)
   between_is_run_through(a, b.to)
   between_is_run_through(b, a.from)

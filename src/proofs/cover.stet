@@ -83,11 +83,9 @@ proof fn is_near_between(
   steps.stretch_fits(grid, line, piece, start, end)
   prove stretch.start * t.bottom <= t.top * stretch.scale <= stretch.end * t.bottom
   part = part_at(stretch, t)
-  part_is_at_time(stretch, t)
   steps.stretch_follows_step(grid, stretch, part)
   steps.around_is_near(grid, stretch.at(part), piece.at(part), stretch.scale)
   same_time_is_as_near(grid.spacing, line, stretch.time(part), t, piece.at(part))
-  prove are_near(grid.spacing, piece.at(part), line.at(t))
 }
 
 // How far along the stretch it is to go `t` of the way along the whole line.
@@ -99,15 +97,6 @@ spec fn part_at(stretch: Stretch, t: Fraction) -> Fraction {
   }
 }
 
-proof fn part_is_at_time(stretch: Stretch, t: Fraction) {
-  spec time = stretch.time(part_at(stretch, t))
-
-  require t.bottom > 0, stretch.start * t.bottom <= t.top * stretch.scale <= stretch.end * t.bottom
-
-  claim part_at(stretch, t).is_from_0_to_1()
-  claim time.top * t.bottom == t.top * time.bottom
-}
-
 proof fn same_time_is_as_near(spacing: Int, line: Line, t: Fraction, u: Fraction, spot: Spot) {
   require t.bottom > 0, u.bottom > 0, t.top * u.bottom == u.top * t.bottom
   require are_near(spacing, line.at(t), spot)
@@ -117,7 +106,6 @@ proof fn same_time_is_as_near(spacing: Int, line: Line, t: Fraction, u: Fraction
 
   rescaling_keeps_nearness(spacing, line.at(t), spot, u.bottom)
   rescaling_keeps_nearness(spacing, line.at(u), spot, t.bottom)
-  nearness_is_mutual(spacing, line.at(u), spot)
 }
 
 spec fn rescaled(spot: Spot, factor: Int) -> Spot {
@@ -136,8 +124,4 @@ proof fn rescaling_keeps_nearness(spacing: Int, a: Spot, b: Spot, factor: Int) {
 proof fn rescaling_keeps_order(a: Int, b: Int, factor: Int) {
   require factor > 0
   claim (a * factor <= b * factor) == (a <= b)
-}
-
-proof fn nearness_is_mutual(spacing: Int, a: Spot, b: Spot) {
-  claim are_near(spacing, a, b) == are_near(spacing, b, a)
 }

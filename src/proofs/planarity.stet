@@ -254,7 +254,6 @@ pub proof fn meeting_separates(a: Line, b: Line, t: Fraction, u: Fraction) {
   claim b.lies_between_ends_of(a)
   claim a.time_of_crossing(b).top * t.bottom == t.top * a.time_of_crossing(b).bottom
 
-  prove b.turn_to(a.from) - b.turn_to(a.to) == turn(a, b)
   prove b.turn_to(a.from) * t.bottom == turn(a, b) * t.top
 }
 

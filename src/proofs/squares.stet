@@ -119,18 +119,6 @@ pub spec fn has_no_repeats(path: [Point]) -> Bool {
 pub proof fn path_has_no_repeats(grid: Grid, lines: [Line], line: Line, path: [Point]) {
   require is_path(grid, lines, line, path)
   claim has_no_repeats(path)
-
-  prove every i in 0..path.size {
-    every j in 0..i { path[j] != path[i] }
-  } by {
-    is_on_the_way(grid, lines, line, path, j)
-    has_no_repeat(path, j, i)
-  }
-}
-
-proof fn has_no_repeat(path: [Point], i: Int, j: Int) {
-  require 0 <= i < j < path.size, path.count_of(path[i]) == 1
-  claim path[i] != path[j]
 }
 
 // Whether each spot of the line in a vertex's square is farther along it than each spot in an
@@ -155,12 +143,9 @@ pub proof fn path_goes_forward(grid: Grid, lines: [Line], line: Line, path: [Poi
   require is_path(grid, lines, line, path)
   claim goes_forward(grid, line, path)
 
-  path_has_no_repeats(grid, lines, line, path)
   prove every i in 0..path.size {
     every j in 0..i { leaves_before_entering(grid, line, path[j], path[i]) }
   } by {
-    is_on_the_way(grid, lines, line, path, i)
-    is_on_the_way(grid, lines, line, path, j)
     first_reached_is_left_first(grid, line, path[j], path[i])
   }
 }

@@ -276,6 +276,8 @@ pub proof fn step_avoids_center(grid: Grid, lines: [Line], line: Line, step: Lin
     }
   } by {
     stretch_follows_step(grid, stretch, part)
+
+    // Where the step is at the center, the stretch is in its square, in both x and y.
     around_a_center(grid, center.x, stretch.at(part).x, stretch.scale, part.bottom)
     around_a_center(grid, center.y, stretch.at(part).y, stretch.scale, part.bottom)
     passes_only_ends(grid, lines, stretch, part, center)

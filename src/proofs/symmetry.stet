@@ -35,6 +35,7 @@ pub proof fn paths_agree(
   prove every center: Point {
     is_hot(grid, a_lines, center) == is_hot(grid, b_lines, center)
   } by {
+    // What's hot in either drawing is hot in the other.
     stays_hot(grid, a_lines, b_lines, center)
     stays_hot(grid, b_lines, a_lines, center)
   }
@@ -81,7 +82,6 @@ proof fn turning_reverses_route(grid: Grid, lines: [Line], line: Line, path: [Po
     grid.meets(line.turned(), Rect.at(center)) == grid.meets(line, Rect.at(center))
   }
 
-  prove has_passed_squares(grid, lines, line.turned(), path.reversed())
   prove every first: Point {
     every second: Point {
       if leaves_before_entering(grid, line, first, second) {
@@ -95,6 +95,7 @@ proof fn has_one_route(grid: Grid, lines: [Line], line: Line, one: [Point], othe
   require is_route(grid, lines, line, one), is_route(grid, lines, line, other)
   claim one == other
 
+  // Both have the same squares, and both are sorted.
   route_is_sorted(grid, lines, line, one)
   route_is_sorted(grid, lines, line, other)
   same_members_sorted(one, other, (a, b) => line.reaches_first(a, b))
@@ -107,7 +108,6 @@ proof fn route_is_sorted(grid: Grid, lines: [Line], line: Line, path: [Point]) {
   prove every i in 0..path.size {
     every j in 0..i { line.reaches_first(path[j], path[i]) }
   } by {
-    prove path.count_of(path[i]) == 1 and path.count_of(path[j]) == 1
     left_first_is_reached_first(grid, line, path[j], path[i])
   }
 }
@@ -127,7 +127,6 @@ proof fn left_first_is_reached_first(grid: Grid, line: Line, first: Point, secon
       }
     }
   } by {
-    prove first != second
     squares.passes_in_order(grid, line, t, u, first, second)
   }
 }

@@ -145,9 +145,11 @@ proof fn slide_finds_zero(place: Place, kept: Linear, guide: Linear, wanted: Lin
 
   (forward, backward) = (level(kept), level(kept).opposite())
 
-  // The line leaves the square at two places, where `kept` is still zero.
+  // The line leaves the square at two places.
   exit_is_on_border(place, forward)
   exit_is_on_border(place, backward)
+
+  // There `kept` is still zero, and `guide` has changed in opposite ways.
   value_at_exit(place, forward, kept)
   value_at_exit(place, backward, kept)
   value_at_exit(place, forward, guide)
