@@ -36,6 +36,15 @@ pub fn centers(grid: Grid, lines: [Line]) -> List<Point> {
   }
 
   prove every center: Point { hot.has(center) == is_hot(grid, lines, center) }
+
+  // Without these steps, only `stet prove --thorough` finds the proof.
+  prove every center: Point {
+    hot.keys().count_of(center) == if is_hot(grid, lines, center) { 1 } else { 0 }
+  } by {
+    prove hot.keys().count_of(center) == if hot.has(center) { 1 } else { 0 }
+    prove hot.has(center) == is_hot(grid, lines, center)
+  }
+
   hot.keys()
 }
 
