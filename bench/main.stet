@@ -26,6 +26,16 @@ fn hatching(count: Size) -> List<Segment> {
   List.filled_by(count, at => Segment("hatch", Point(30 * at, 0), Point(30 * at + length, length)))
 }
 
+// The same diagonals, each starting and ending where it likes.
+fn ragged(count: Size) -> List<Segment> {
+  var rng = random.new(1)
+  List.filled_by(count, at => {
+    start = rng.below(100 * count)
+    end = start + 100 + rng.below(100 * count)
+    Segment("hatch", Point(30 * at + start, start), Point(30 * at + end, end))
+  })
+}
+
 // Long lines from one point.
 fn fan(count: Size) -> List<Segment> {
   List.filled_by(count, at => Segment("ray", Point(0, 0), Point(30 * at, 30 * (count - at))))
@@ -51,6 +61,7 @@ fn main() -> u8 {
 
   time("strokes", strokes(count))
   time("hatching", hatching(count))
+  time("ragged", ragged(count))
   time("fan", fan(count))
   time("tangle", tangle(3 * count.isqrt()))
   time("star", star(10 * count.isqrt()))

@@ -17,6 +17,7 @@ sed 's/, [0-9]* ms$//' "$work/timed" >"$work/counts"
 diff - "$work/counts" <<END
 strokes: 1000000 segments, 1395880 edges
 hatching: 1000000 segments, 1000000 edges
+ragged: 1000000 segments, 1000000 edges
 fan: 1000000 segments, 1000000 edges
 tangle: 3000 segments, 1125275 edges
 star: 10000 segments, 20000 edges
