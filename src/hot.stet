@@ -13,7 +13,7 @@ pub fn centers(grid: Grid, lines: [Line]) -> List<Point> {
     result.count_of(center) == if is_hot(grid, lines, center) { 1 } else { 0 }
   }
 
-  all = Tree.new(copy lines)
+  all = Tree.new(copy lines, lines, may_cross_shorter)
   var hot = Set<Point>()
   for at, line in lines {
     invariant every center: Point {
@@ -93,6 +93,7 @@ fn may_cross_shorter(line: Line, bounds: Bounds) -> Bool {
   }
 
   if bounds.least_extent > line.extent() or not line.rect().overlaps(bounds.rect()) { return false }
+  if not bounds.band.may_be_crossed_by(line) { return false }
   (line.has_on_left(bounds.starts) and line.has_on_right(bounds.ends))
     or (line.has_on_right(bounds.starts) and line.has_on_left(bounds.ends))
 }

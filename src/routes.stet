@@ -3,7 +3,7 @@
 import ./geometry { Line, Point, Rect }
 import ./grid { Grid }
 import ./hot
-import ./tree { Tree }
+import ./tree { Bounds, Tree }
 
 // Returns a path for each line: the centers of the hot squares that it passes, in order.
 pub fn paths(grid: Grid, lines: [Line]) -> List<List<Point>> {
@@ -11,18 +11,27 @@ pub fn paths(grid: Grid, lines: [Line]) -> List<List<Point>> {
   claim result.size == lines.size
   claim every at, line in lines { is_path(grid, lines, line, result[at]) }
 
-  centers = tree_of_dots(hot.centers(grid, lines))
+  centers = tree_of_dots(grid, hot.centers(grid, lines), lines)
   lines.map(line => path(grid, centers, line))
 }
 
 // A tree holds a point as a line of no length.
 fn dot_at(center: Point) -> Line { Line { from: center, to: center } }
 
-fn tree_of_dots(centers: [Point]) -> Tree {
+fn tree_of_dots(grid: Grid, centers: [Point], lines: [Line]) -> Tree {
   claim holds_only_dots(result)
   claim every center: Point { result.copies(dot_at(center)) == centers.count_of(center) }
 
-  Tree(centers.map(dot_at))
+  Tree(centers.map(dot_at), lines, (line, bounds) => may_pass(grid, line, bounds))
+}
+
+// Whether the line may pass the square of a center that's within these bounds.
+fn may_pass(grid: Grid, line: Line, bounds: Bounds) -> Bool {
+  claim every center: Point {
+    if bounds.holds(dot_at(center)) and grid.meets(line, Rect.at(center)) { result }
+  }
+
+  bounds.band.may_be_passed_by(line, grid) and grid.passes(line, bounds.starts)
 }
 
 fn path(grid: Grid, centers: Tree, line: Line) -> List<Point> {
@@ -47,7 +56,7 @@ fn add_passed(edit passed: List<Point>, grid: Grid, line: Line, centers: Tree) {
       == (old passed).count_of(center) + passed_copies(grid, line, centers, center)
   }
 
-  if not grid.passes(line, centers.bounds.starts) { return }
+  if not may_pass(grid, line, centers.bounds) { return }
   for at, dot in centers.lines {
     invariant every center: Point {
       passed.count_of(center)

@@ -32,6 +32,19 @@ test "the trees miss nothing among long, short and upright lines" (seed: Int) {
   expect paths(grid, lines) == plain_paths(grid, lines)
 }
 
+test "slanted cuts miss nothing among crowded lines that run one way" (seed: Int) {
+  var rng = random.new(seed)
+  (slope, scale) = (rng.between(-3, 3), if rng.below(8) == 0 { (1 << 52) + 1 } else { 1 })
+  lines = List.filled_by(80, _ => {
+    (row, start, end) = (rng.between(-150, 150), rng.between(-300, 300), rng.between(-300, 300))
+    (start_y, end_y) = (row + slope * start, row + slope * end + rng.between(-1, 1))
+    line(start * scale, start_y * scale, end * scale, end_y * scale)
+  })
+
+  grid = Grid { spacing: rng.between(1, 6) * scale }
+  expect paths(grid, lines) == plain_paths(grid, lines)
+}
+
 test "more copies of a line than fit in a leaf" {
   lines = List.filled(100, line(0, 0, 40, 40)) + List.filled(100, line(0, 40, 40, 0))
   grid = Grid { spacing: 10 }

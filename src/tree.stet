@@ -2,13 +2,29 @@
 //
 // It's a k-d tree on the four coordinates of a line's ends. Bounding the two ends separately keeps
 // long diagonals apart, where one box around each would overlap all the others.
+//
+// That isn't enough for lines that lie side by side with uneven ends, since a search along them
+// would enter both parts of nearly every cut. So a few of the searches guide the building. Each
+// part is also bounded by a band that runs their way, and is cut that way where it saves them work.
 
+import random
+import ./band { Band, Heading }
 import ./geometry { Line, Point, Rect }
 
 const leaf_size = 16
 
+// A part keeps a guide for this many of its lines, so that guiding costs less than dividing.
+const lines_per_guide = 8
+
+// A cut is tried on this many of a part's lines and guides.
+const trial_lines = 32
+const trial_guides = 16
+
+// The most slanted cuts on the way to a leaf. Each about halves the lines, so this is plenty.
+const max_slants = 64
+
 // What's true of each line in a part of the tree.
-pub data Bounds { starts: Rect, ends: Rect, least_extent: i128 }
+pub data Bounds { starts: Rect, ends: Rect, least_extent: i128, band: Band }
 
 // A rectangle that holds the whole of each line.
 pub fn Bounds.rect(self) -> Rect { @starts.joined(@ends) }
@@ -23,26 +39,112 @@ pub type Tree {
     if copies_in(@lines, @children, line) > 0 { @bounds.holds(line) }
   }
 
-pub fn Tree.new(take lines: List<Line>) -> Tree {
-  claim terminates
-  decreases lines.size
+// Builds a tree that suits a search for each of `searchers`. `enters` says whether such a search
+// has to look within some bounds. Those two only affect the tree's shape, and not what's in it.
+pub fn Tree.new(
+  take lines: List<Line>,
+  searchers: [Line],
+  enters: pure fn(Line, Bounds) -> Bool,
+) -> Tree {
   claim every line: Line { result.copies(line) == (old lines).count_of(line) }
 
-  bounds = bounds_of(lines)
+  grow(lines, sample(searchers, searchers.size / lines_per_guide), max_slants, enters)
+}
+
+// `outer_guides` is a sample of the searchers that enter this part's parent, in no order.
+fn grow(
+  take lines: List<Line>,
+  outer_guides: [Line],
+  slants_left: Size,
+  enters: pure fn(Line, Bounds) -> Bool,
+) -> Tree {
+  claim terminates
+  decreases lines.size + slants_left
+  claim every line: Line { result.copies(line) == (old lines).count_of(line) }
+
+  bounds = bounds_of(lines, heading_of(outer_guides))
   axis = bounds.widest_axis()
   (low, high) = bounds.range(axis)
   if lines.size <= leaf_size or low >= high { return Tree { bounds, lines, children: [] } }
 
-  // Each level halves one of four 64-bit ranges, so there are at most 256 below the root.
-  middle = Int((i128(low) + high).floor_div(2))
-  lower = lines.filter(line => axis.of(line) <= middle)
-  lines.retain(line => axis.of(line) > middle)
+  wanted = max(trial_guides, lines.size / lines_per_guide)
+  guides = outer_guides.filter(guide => enters(guide, bounds)).first_items(wanted)
+  upright = Cut.upright(axis, Int((i128(low) + high).floor_div(2)))
+  slant = if slants_left > 0 { better_slant(upright, lines, guides, enters) } else { none }
+  cut = slant else upright
+  lower = lines.filter(line => cut.is_lower(line))
+  lines.retain(line => not cut.is_lower(line))
+
+  // An upright cut halves one of four 64-bit ranges, so there are at most 256 + max_slants levels.
+  left = slants_left - Int(slant is not none)
 
   // allow(deep-input): the depth is limited by the width of an Int, and not by the lines.
-  Tree { bounds, lines: [], children: [Tree.new(lower), Tree.new(lines)] }
+  Tree {
+    bounds,
+    lines: [],
+    children: [grow(lower, guides, left, enters), grow(lines, guides, left, enters)],
+  }
 }
 
-fn bounds_of(lines: [Line]) -> Bounds {
+// Draws `count` lines, the same on every run. Even steps could fall in with a drawing's pattern.
+fn sample(lines: [Line], count: Size) -> List<Line> {
+  proved require count <= lines.size
+
+  var rng = random.new(lines.size)
+  List.filled_by(count, _ => lines[rng.below(lines.size)])
+}
+
+// A long guide's heading is the most exact, and its search has the most to gain.
+fn heading_of(guides: [Line]) -> Heading {
+  longest = guides.first_items(trial_guides).max_by(guide => guide.extent()) else return band.level
+  Heading.along(longest)
+}
+
+// A way to divide lines in two, and the greatest value that's in the lower part.
+type Cut = upright(Axis, Int) | slanted(Heading, i128)
+
+fn Cut.is_lower(self, line: Line) -> Bool {
+  match self {
+    :upright(axis, limit) => axis.of(line) <= limit
+    :slanted(heading, limit) => offset_sum(heading, line) <= limit
+  }
+}
+
+fn offset_sum(heading: Heading, line: Line) -> i128 {
+  heading.offset(line.from) + heading.offset(line.to)
+}
+
+// Returns a cut along the guides, if a trial finds that they enter fewer parts than with `upright`.
+fn better_slant(
+  upright: Cut,
+  lines: [Line],
+  guides: [Line],
+  enters: pure fn(Line, Bounds) -> Bool,
+) -> Cut? {
+  // In a small part, the trial would cost more than it could save.
+  if lines.size < 2 * trial_lines { return none }
+
+  (tried, few, heading) =
+    (sample(lines, trial_lines), guides.first_items(trial_guides), heading_of(guides))
+  upright_entries = upright.entries(tried, few, enters)
+  if upright_entries <= few.size { return none }
+
+  // Lines that tie for the greatest sum go in the upper part, even if they're most of the lines.
+  sums = tried.map(line => offset_sum(heading, line)).sorted()
+  limit = try sums[..trial_lines / 2].last_where(sum => sum < sums[trial_lines - 1])
+  slanted = Cut.slanted(heading, limit)
+  if slanted.entries(tried, few, enters) < upright_entries { slanted } else { none }
+}
+
+// How many times a guide enters one of the two parts.
+fn Cut.entries(self, lines: [Line], guides: [Line], enters: pure fn(Line, Bounds) -> Bool) -> Int {
+  heading = heading_of(guides)
+  lower = bounds_of(lines.filter(line => @is_lower(line)), heading)
+  upper = bounds_of(lines.filter(line => not @is_lower(line)), heading)
+  guides.count(guide => enters(guide, lower)) + guides.count(guide => enters(guide, upper))
+}
+
+fn bounds_of(lines: [Line], heading: Heading) -> Bounds {
   claim every line in lines { result.holds(line) }
   claim every axis: Axis { result.is_tight(axis, lines) }
 
@@ -52,12 +154,19 @@ fn bounds_of(lines: [Line]) -> Bounds {
     high: Point(Int.min_value(), Int.min_value()),
   }
 
-  var bounds = Bounds { starts: nowhere, ends: nowhere, least_extent: i128.max_value() }
+  var bounds = Bounds {
+    starts: nowhere,
+    ends: nowhere,
+    least_extent: i128.max_value(),
+    band: Band.empty(heading),
+  }
+
   for line in lines {
     bounds = Bounds {
       starts: bounds.starts.joined(Rect.at(line.from)),
       ends: bounds.ends.joined(Rect.at(line.to)),
       least_extent: min(bounds.least_extent, line.extent()),
+      band: bounds.band.widened_for(line),
     }
   }
 
@@ -99,7 +208,11 @@ fn Bounds.widest_axis(self) -> Axis {
 // Claims are written in the terms below.
 
 pub spec fn Bounds.holds(self, line: Line) -> Bool {
-  @starts.holds(line.from) and @ends.holds(line.to) and @least_extent <= line.extent()
+  @starts.holds(line.from)
+    and @ends.holds(line.to)
+    and @least_extent <= line.extent()
+    and @band.holds(line.from)
+    and @band.holds(line.to)
 }
 
 // Whether some line is at each end of the range, so that splitting it leaves lines on both sides.
