@@ -35,6 +35,17 @@ pub fn centers(grid: Grid, lines: [Line]) -> List<Point> {
     geometry.crossing_is_on_both(a, b)
   }
 
+  // The longer of two lines found their crossing.
+  prove every center: Point {
+    every a in lines {
+      every b in lines {
+        if holds_crossing(grid, center, a, b) { hot.has(center) }
+      }
+    }
+  } by {
+    prove holds_crossing_in(grid, center, a, all) or holds_crossing_in(grid, center, b, all)
+  }
+
   prove every center: Point { hot.has(center) == is_hot(grid, lines, center) }
 
   // Without these steps, only `stet prove --thorough` finds the proof.
