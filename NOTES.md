@@ -2,7 +2,8 @@
 
 ## Open questions about the spec
 - **Where is the grid, and who owns a square's border?** SPEC.md doesn't say. Grid points are the multiples of the spacing, and each is the center of a square. A square owns its low x and low y sides, so a coordinate that's exactly halfway rounds up, even when it's negative.
-- **May an edge pass close to a vertex?** SPEC.md only says that edges meet at their ends, so it may. Keeping them apart takes iterated snap rounding, which would break the limit on straying. So rounding a result again can bend it further.
+- **May an edge pass close to a vertex?** SPEC.md only says that edges meet at their ends, so it may. Keeping them apart takes iterated snap rounding, which would break the limit on straying. So rounding a result again can bend it further. On a grid of 10, (0, 4) to (100, 14) becomes one edge, which passes 2 units from a vertex at (20, 0), and a second rounding bends it through that vertex.
+- **Which large drawings have to be fast?** SPEC.md gives no sizes or times, so the costly kinds in README.md's "Speed" are accepted. Making every drawing fast would take another algorithm, such as a sweep, with new proofs.
 
 ## Rules that must always hold
 1. Every vertex lies exactly on the grid.

@@ -62,27 +62,32 @@ proved.stet has a law about two calls. Reordering, turning, relabeling or repeat
 src/proofs/ has the arguments, and planarity.stet there explains why edges can't cross.
 
 The proofs stop at these points:
-- They assume the claims of Stet's `big` and std, and that memory and stack don't run out.
+- They assume the claims of Stet's `big`, `random` and std, and that memory and stack don't run out.
 - "Every point" means every point that's a fraction of the way along a segment or an edge. That includes each crossing and each end of an overlap.
 - An edge may still pass very close to a vertex, and rounding a result again may change it.
 
-No rule is left to a check at run time. The code's few `panic` calls are proved to be unreachable.
+No rule is left to a check at run time. The code's few `panic` calls are proved to be unreachable. The depth of its recursion isn't proved, so a program that says `must not panic` can't be released if it calls `round`.
 
 ## What's only tested
 - The wording of the failures' messages.
-- Speed. test/large.sh rounds the drawings below at full size, and fails if they take five minutes. Memory was only measured by hand.
+- Speed. test/large.sh rounds the drawings in the table below at full size, and fails if they take five minutes. test/parallels.stet checks that lines which lie side by side stay fast at many slopes and lengths. Memory was only measured by hand.
 - That there's enough stack. The trees recurse, and a test builds one about as deep as an Int's width allows.
 
 The tests also compare the whole result with a slow model in exact fractions.
 
 ## Speed
-The time grows with the number of segments, the pairs that cross and the steps in the paths. bench/main.stet measured these on one core:
+For most drawings, the time grows with the number of segments, the pairs that cross and the steps in the paths. bench/main.stet measured these on one core:
 
 | Drawing | Segments | Edges | Time |
 |-|-:|-:|-:|
 | Short strokes, scattered | 1,000,000 | 1,400,000 | 11 s |
 | Long parallel diagonals | 1,000,000 | 1,000,000 | 5 s |
-| Long lines in a tangle | 3,000 | 1,100,000 | 1.2 s |
+| The same, with uneven ends | 1,000,000 | 1,000,000 | 11 s |
+| Long lines in a tangle | 3,000 | 1,100,000 | 1.4 s |
 | Lines that all cross at one point | 10,000 | 20,000 | 5 s |
 
-The whole run peaks at 1.2 GB. At worst every pair of segments is looked at, as in the last row. Crossings of segments that span more than 2^40 units use big integers, which are slower.
+The whole run peaks at 1.2 GB. Some drawings cost more than their results suggest:
+- Every pair that crosses is looked at, as in the last row, however coarse the grid. A tangle of 40,000 lines within one square takes 40 s, though they all collapse.
+- Long, crowded lines that aren't parallel can be slow even if none cross. 200,000 spokes that start and end at uneven distances from their hub take 25 s. At worst, each segment is compared with every other, and with every hot square.
+- Each edge has its own copy of its segments' labels. 500,000 edges with labels of 2,000 bytes take 1 GB, so keep labels short, and look up anything longer by `index`.
+- Crossings of segments that span more than 2^40 units use big integers, which are slower.
