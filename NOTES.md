@@ -1,9 +1,7 @@
 # Notes
 
 ## Open questions about the spec
-- **Where is the grid, and who owns a square's border?** SPEC.md doesn't say. Grid points are the multiples of the spacing, and each is the center of a square. A square owns its low x and low y sides, so a coordinate that's exactly halfway rounds up, even when it's negative.
-- **May an edge pass close to a vertex?** SPEC.md only says that edges meet at their ends, so it may. Keeping them apart takes iterated snap rounding, which would break the limit on straying. So rounding a result again can bend it further. On a grid of 10, (0, 4) to (100, 14) becomes one edge, which passes 2 units from a vertex at (20, 0), and a second rounding bends it through that vertex.
-- **Which large drawings have to be fast?** SPEC.md gives no sizes or times, so the costly kinds in README.md's "Speed" are accepted. Making every drawing fast would take another algorithm, such as a sweep, with new proofs.
+None.
 
 ## Rules that must always hold
 1. Every vertex lies exactly on the grid.
@@ -12,9 +10,21 @@
 4. A segment goes through the center of every hot square that it passes, in order, and through no others. A square is hot if it holds an endpoint or a crossing.
 5. No segment is lost. It's either reported once as collapsed, or listed once on each edge that it runs along and on no others.
 6. The answer is exact for any coordinates, however large.
+7. Rounding shapes gives exactly the lines that `round` gives for the loose segments followed by every side.
+8. Every polygon is valid, and a shape's polygons never overlap. A ring has at least three vertices and repeats none, rings touch only at vertices, and a polygon's inside is all one piece.
+9. A shape's rings use, once each, just the edges that its sides run along an odd number of times. Its other edges are its leftovers. A ring with no odd edge of its own, and a shape with no polygon, are reported as collapsed.
+10. A point more than half a square's diagonal from all of a shape's sides is in its polygons exactly when it was inside the shape.
+11. Shapes that didn't overlap still don't, and no gap opens along a border that they shared.
 
 ## Other rules
+- Grid points are the multiples of the spacing, and each is the center of a square. A square owns its low x and low y sides, so a coordinate that's exactly halfway rounds up, even when it's negative.
+- An edge may pass close to a vertex, so rounding a result again can bend it further. On a grid of 10, (0, 4) to (100, 14) becomes one edge, which passes 2 units from a vertex at (20, 0), and a second rounding bends it through that vertex.
 - A collapsed segment's square is still hot, so it bends the lines that pass it. A segment whose ends are equal is accepted, and is collapsed.
-- Labels needn't be unique, and repeated segments are all kept. An index tells them apart.
+- Labels needn't be unique, and repeated segments and shapes are all kept. An index tells them apart.
 - Edges come in the order that the segments first reach them. An edge's originals, and the collapsed segments, come in the order of the segments.
-- A bad spacing is reported before anything else. If several segments are out of range, the first is named.
+- A bad spacing is reported before anything else, then the first segment that's out of range, and then the first shape with a point out of range.
+- A ring's last point is dropped if it repeats the first, but only once, and not from a one-point ring. Other repeated points give sides of no length.
+- Shapes may overlap, and are never merged. A point is inside one if a ray from it crosses that shape's sides an odd number of times.
+- Outer rings run counterclockwise and holes clockwise, with y upward. Each starts at its least vertex, and keeps the vertices where it runs straight on. Holes, polygons and leftovers are sorted.
+- Rounding 250,000 small lots, one shape with 100,000 holes, or one shape of 100,000 islands with a hole each, takes at most about three times as long as rounding their sides alone.
+- The owner accepts README.md's limits on speed, on long labels and on the recursion's unproved depth.
