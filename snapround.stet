@@ -9,7 +9,7 @@ pub module
 // No drawing may overflow a sum or an index, whatever its coordinates.
 must only panic explicitly
 
-part src/proofs/edges
+part shapes, src/proofs/edges
 
 import ./src/geometry { Fraction, Line, are_crossing }
 import ./src/grid { Grid, Spacing }

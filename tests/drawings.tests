@@ -1,7 +1,7 @@
 // Drawings for tests to round.
 
 import random
-import snapround { Point, Segment }
+import snapround { Point, Segment, Shape }
 
 // A spacing for small drawings, whose lines often touch its squares at a side or a corner.
 pub type Fine = Int where 1 <= it <= 6
@@ -27,4 +27,10 @@ pub fn scattered(seed: Int, count: Size, reach: Int) -> List<Segment> {
       ),
     )
   )
+}
+
+pub fn points(pairs: [(Int, Int)]) -> List<Point> { pairs.map(((x, y)) => Point(x, y)) }
+
+pub fn shape(label: Str, rings: [List<(Int, Int)>]) -> Shape {
+  Shape(label, rings.map(ring => points(ring)))
 }

@@ -1,0 +1,84 @@
+// Rounds closed shapes, together with any loose segments, into valid polygons.
+
+part of snapround
+
+// An area. A ring has a side from each point to the next, and from the last to the first, which
+// needn't be repeated. Rings may run either way, come in any order, touch and cross. A point is
+// inside if a ray from it crosses the sides an odd number of times.
+pub data Shape { label: Text, rings: List<List<Point>> }
+
+pub fn Shape.new(take label: Text, take rings: List<List<Point>>) -> Shape {
+  Shape { label, rings }
+}
+
+// Shapes and loose segments on the grid.
+pub data RoundedShapes {
+  // What `round` gives for the loose segments followed by every side, in order of shape, ring and
+  // side. A side has its shape's label.
+  lines: Rounded,
+}
+
+// This is apart from Problem, since a new case there would break its callers' matches.
+pub type ShapeProblem =
+  // This spacing is zero or negative.
+  | bad_spacing(Int)
+  // The loose segment at this index has an end whose nearest grid point doesn't fit in an Int.
+  | segment_out_of_range(Int)
+  // The shape at this index has such a point.
+  | shape_out_of_range(Int)
+
+ShapeProblem is Shown {
+  fn text(self) -> Text {
+    match self {
+      :bad_spacing(spacing) => "{Problem.bad_spacing(spacing)}"
+      :segment_out_of_range(index) => "{Problem.out_of_range(index)}"
+      :shape_out_of_range(index) =>
+        "the shape at index {index} rounds to a point outside Int's range"
+    }
+  }
+}
+
+// Rounds the shapes and the loose segments together, onto the grid whose points are the multiples
+// of `spacing`.
+pub fn round_shapes(shapes: [Shape], segments: [Segment], spacing: Int) -> RoundedShapes
+    fails ShapeProblem {
+  grid = Grid { spacing: Spacing.of(spacing) else fail :bad_spacing(spacing) }
+  if segments.find_where(segment => not grid.can_snap(segment.line())) is some(index) {
+    fail :segment_out_of_range(index)
+  }
+
+  if shapes.find_where(shape => not shape.can_snap_to(grid)) is some(index) {
+    fail :shape_out_of_range(index)
+  }
+
+  lines = round(followed_by_sides(segments, shapes), spacing) catch _ {
+    panic("the spacing and every point were checked")
+  }
+
+  RoundedShapes { lines }
+}
+
+fn Shape.can_snap_to(self, grid: Grid) -> Bool {
+  @rings.all(ring => ring.all(point => grid.snap(point) is not none))
+}
+
+fn followed_by_sides(segments: [Segment], shapes: [Shape]) -> List<Segment> {
+  var all = copy segments
+  for shape in shapes {
+    for ring in shape.rings { all.append(sides_of(shape.label, ring)) }
+  }
+
+  all
+}
+
+fn sides_of(label: Str, ring: [Point]) -> List<Segment> {
+  count = side_count(ring)
+  List.filled_by(
+    count,
+    at => Segment(label, ring[at], ring[if at + 1 < count { at + 1 } else { 0 }]),
+  )
+}
+
+fn side_count(ring: [Point]) -> Size {
+  if ring.size >= 2 and ring[ring.size - 1] == ring[0] { ring.size - 1 } else { ring.size }
+}

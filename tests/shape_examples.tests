@@ -1,0 +1,75 @@
+// Shapes that are small enough to work out by hand.
+
+import snapround { Collapsed, Original, Point, Segment, Shape, ShapeProblem, round_shapes }
+import ./drawings { points, shape }
+
+const highest = Int.max_value()
+
+fn lot() -> Shape {
+  shape("lot", [
+    [(2, 1), (-3, 58), (61, 62), (58, -4), (2, 1)],
+    [(21, 19), (39, 22), (38, 41), (22, 38)],
+    [(9, 49), (12, 49), (11, 52)],
+  ])
+}
+
+test "a lot with a yard and a well" {
+  rounded = round_shapes([lot()], [], 10)
+  expect rounded.lines.paths.size == 11
+  expect rounded.lines.collapsed
+    == [8, 9, 10].map(index => Collapsed { index, label: "lot", at: Point(10, 50) })
+}
+
+test "neighbors and a road" {
+  west = shape("west", [[(0, 0), (40, 0), (46, 60), (0, 60)]])
+  east = shape("east", [[(40, 0), (80, 0), (80, 60), (46, 60), (44, 40)]])
+  rounded = round_shapes([west, east], [Segment("road", Point(-20, 18), Point(100, 18))], 10)
+  expect rounded.lines.paths.size == 10
+  expect rounded.lines.paths[0] == points([(-20, 20), (0, 20), (40, 20), (80, 20), (100, 20)])
+
+  border = rounded.lines.edges.filter(edge => [edge.from, edge.to] == [Point(40, 0), Point(40, 20)])
+  expect border.flat_map(edge => edge.originals) == [
+    Original { index: 2, label: "west", is_reversed: false },
+    Original { index: 9, label: "east", is_reversed: true },
+  ]
+}
+
+fn paths_of(ring: [Point]) -> List<List<Point>> {
+  round_shapes([Shape("ring", [copy ring])], [], 10).lines.paths
+}
+
+test "only one repeat of a ring's first point is dropped, and a lone point has a side" {
+  (a, b) = (Point(0, 0), Point(30, 0))
+  expect paths_of([]).is_empty()
+  expect paths_of([a]) == [[a]] and paths_of([a, a]) == [[a]]
+  expect paths_of([a, a, a]) == [[a], [a]]
+  expect paths_of([a, b]) == [[a, b], [b, a]] and paths_of([a, b, a]) == [[a, b], [b, a]]
+  expect paths_of([a, b, a, a]) == [[a, b], [b, a], [a]]
+}
+
+test "a bad spacing comes first, then a loose segment, and then a shape" {
+  near = shape("near", [[(0, 0), (30, 0), (0, 30)]])
+  far = shape("far", [[(0, 0), (highest, 0), (0, 30)]])
+  loose = drawings.labeled([(0, 0, 1, 1), (0, 0, 1, 1), (0, 0, 0, highest)])
+  expect round_shapes([near, far], [], 10) fails :shape_out_of_range(1)
+  expect round_shapes([near, far, far], loose[..2], 10) fails :shape_out_of_range(1)
+  expect round_shapes([near, far], loose, 10) fails :segment_out_of_range(2)
+  expect round_shapes([near, far], loose, 0) fails :bad_spacing(0)
+}
+
+test "a shape is named by its own position, after shapes with no sides" {
+  far = shape("far", [[], [(0, 0)], [(0, Int.min_value())]])
+  expect round_shapes(
+    [shape("none", []), shape("empty", [[]]), far],
+    [],
+    10,
+  ) fails :shape_out_of_range(2)
+}
+
+test "a failure's message says what's out of range" {
+  expect "{ShapeProblem.bad_spacing(-3)}" == "the grid's spacing has to be at least 1, and is -3"
+  expect "{ShapeProblem.segment_out_of_range(4)}"
+    == "the segment at index 4 rounds to a point outside Int's range"
+  expect "{ShapeProblem.shape_out_of_range(4)}"
+    == "the shape at index 4 rounds to a point outside Int's range"
+}
