@@ -16,7 +16,20 @@ pub data RoundedShapes {
   // What `round` gives for the loose segments followed by every side, in order of shape, ring and
   // side. A side has its shape's label.
   lines: Rounded,
+  // One for each shape, in order.
+  shapes: List<RoundedShape>,
 }
+
+pub data RoundedShape {
+  label: Text,
+  // The edges that the shape's sides run along twice, four times and so on, sorted.
+  leftovers: List<Leftover>,
+  // The positions, rising, of the rings whose own sides run along no edge an odd number of times.
+  collapsed_rings: List<Int>,
+}
+
+// An edge where a shape, or a gap in it, has narrowed to nothing. `from < to`.
+pub data Leftover { from: Point, to: Point }
 
 // This is apart from Problem, since a new case there would break its callers' matches.
 pub type ShapeProblem =
@@ -55,7 +68,41 @@ pub fn round_shapes(shapes: [Shape], segments: [Segment], spacing: Int) -> Round
     panic("the spacing and every point were checked")
   }
 
-  RoundedShapes { lines }
+  rounded = rebuild_all(shapes, lines.paths[segments.size..])
+  RoundedShapes { lines, shapes: rounded }
+}
+
+// `paths` has one path for each side of each shape.
+fn rebuild_all(shapes: [Shape], paths: [List<Point>]) -> List<RoundedShape> {
+  var rounded = List<RoundedShape>(), start = 0
+  for shape in shapes {
+    end = start + shape.rings.sum(ring => side_count(ring))
+    rounded.push(rebuild(shape, paths[start..end]))
+    start = end
+  }
+
+  rounded
+}
+
+fn rebuild(shape: Shape, paths: [List<Point>]) -> RoundedShape {
+  edges = parity.of(paths)
+  leftovers = edges.even.map(edge => Leftover { from: edge.from, to: edge.to })
+  RoundedShape {
+    label: shape.label,
+    leftovers: leftovers.sorted_by(leftover => (leftover.from, leftover.to)),
+    collapsed_rings: collapsed_rings(shape.rings, paths),
+  }
+}
+
+fn collapsed_rings(rings: [List<Point>], paths: [List<Point>]) -> List<Int> {
+  var collapsed = List<Int>(), start = 0
+  for position, ring in rings {
+    end = start + side_count(ring)
+    if parity.of(paths[start..end]).odd.is_empty() { collapsed.push(position) }
+    start = end
+  }
+
+  collapsed
 }
 
 fn Shape.can_snap_to(self, grid: Grid) -> Bool {

@@ -1,9 +1,15 @@
 // Shapes that are small enough to work out by hand.
 
-import snapround { Collapsed, Original, Point, Segment, Shape, ShapeProblem, round_shapes }
+import snapround {
+  Collapsed, Leftover, Original, Point, Segment, Shape, ShapeProblem, round_shapes,
+}
 import ./drawings { points, shape }
 
 const highest = Int.max_value()
+
+fn leftover(x1: Int, y1: Int, x2: Int, y2: Int) -> Leftover {
+  Leftover { from: Point(x1, y1), to: Point(x2, y2) }
+}
 
 fn lot() -> Shape {
   shape("lot", [
@@ -15,6 +21,7 @@ fn lot() -> Shape {
 
 test "a lot with a yard and a well" {
   rounded = round_shapes([lot()], [], 10)
+  expect rounded.shapes[0].collapsed_rings == [2] and rounded.shapes[0].leftovers.is_empty()
   expect rounded.lines.paths.size == 11
   expect rounded.lines.collapsed
     == [8, 9, 10].map(index => Collapsed { index, label: "lot", at: Point(10, 50) })
@@ -32,6 +39,37 @@ test "neighbors and a road" {
     Original { index: 2, label: "west", is_reversed: false },
     Original { index: 9, label: "east", is_reversed: true },
   ]
+}
+
+test "shapes that vanish" {
+  wall = shape("wall", [[(0, 1), (50, 1), (50, 3), (0, 3)]])
+  frame = shape("frame", [
+    [(98, -2), (132, -2), (132, 32), (98, 32)],
+    [(101, 1), (129, 1), (129, 29), (101, 29)],
+  ])
+  bits = shape("bits", [[], [(200, 0)], [(200, 20), (230, 20)]])
+  rounded = round_shapes([wall, frame, shape("none", []), bits], [], 10)
+  expect rounded.shapes.map(one => one.label) == ["wall", "frame", "none", "bits"]
+  expect rounded.shapes.map(one => one.collapsed_rings) == [[0], [], [], [0, 1, 2]]
+  expect rounded.shapes.map(one => one.leftovers) == [
+    [leftover(0, 0, 50, 0)],
+    [
+      leftover(100, 0, 100, 30),
+      leftover(100, 0, 130, 0),
+      leftover(100, 30, 130, 30),
+      leftover(130, 0, 130, 30),
+    ],
+    [],
+    [leftover(200, 20, 230, 20)],
+  ]
+}
+
+test "a ring that goes around several times is collapsed if that number is even" {
+  laps = each(1..=4)
+  ring = List.filled(laps, points([(0, 0), (30, 0), (0, 30)])).flat_map(lap => lap)
+  rounded = round_shapes([Shape("track", [ring])], [], 10).shapes[0]
+  expect rounded.collapsed_rings.size == if laps % 2 == 0 { 1 } else { 0 }
+  expect rounded.leftovers.size == if laps % 2 == 0 { 3 } else { 0 }
 }
 
 fn paths_of(ring: [Point]) -> List<List<Point>> {
