@@ -18,18 +18,31 @@ pub data RoundedShapes {
   lines: Rounded,
   // One for each shape, in order.
   shapes: List<RoundedShape>,
+  // The shapes that have no polygon, in their own order.
+  collapsed: List<CollapsedShape>,
 }
 
 pub data RoundedShape {
   label: Text,
+  // Sorted by their outer rings. Their rings use, once each, just the edges that the shape's sides
+  // run along an odd number of times.
+  polygons: List<Polygon>,
   // The edges that the shape's sides run along twice, four times and so on, sorted.
   leftovers: List<Leftover>,
   // The positions, rising, of the rings whose own sides run along no edge an odd number of times.
   collapsed_rings: List<Int>,
 }
 
+// One piece of a shape, with the ring `outer` and a sorted list of rings, `holes`. With y upward,
+// `outer` runs counterclockwise and the holes clockwise. A ring starts at its least vertex, and
+// repeats none.
+pub type Polygon = polygons.Polygon
+
 // An edge where a shape, or a gap in it, has narrowed to nothing. `from < to`.
 pub data Leftover { from: Point, to: Point }
+
+// A shape that has no polygon, and its position among the shapes.
+pub data CollapsedShape { index: Int, label: Text }
 
 // This is apart from Problem, since a new case there would break its callers' matches.
 pub type ShapeProblem =
@@ -69,7 +82,7 @@ pub fn round_shapes(shapes: [Shape], segments: [Segment], spacing: Int) -> Round
   }
 
   rounded = rebuild_all(shapes, lines.paths[segments.size..])
-  RoundedShapes { lines, shapes: rounded }
+  RoundedShapes { lines, collapsed: collapsed_shapes(rounded), shapes: rounded }
 }
 
 // `paths` has one path for each side of each shape.
@@ -89,6 +102,7 @@ fn rebuild(shape: Shape, paths: [List<Point>]) -> RoundedShape {
   leftovers = edges.even.map(edge => Leftover { from: edge.from, to: edge.to })
   RoundedShape {
     label: shape.label,
+    polygons: polygons.enclosed_by(edges.odd),
     leftovers: leftovers.sorted_by(leftover => (leftover.from, leftover.to)),
     collapsed_rings: collapsed_rings(shape.rings, paths),
   }
@@ -100,6 +114,15 @@ fn collapsed_rings(rings: [List<Point>], paths: [List<Point>]) -> List<Int> {
     end = start + side_count(ring)
     if parity.of(paths[start..end]).odd.is_empty() { collapsed.push(position) }
     start = end
+  }
+
+  collapsed
+}
+
+fn collapsed_shapes(shapes: [RoundedShape]) -> List<CollapsedShape> {
+  var collapsed = List<CollapsedShape>()
+  for index, shape in shapes {
+    if shape.polygons.is_empty() { collapsed.push(CollapsedShape { index, label: shape.label }) }
   }
 
   collapsed

@@ -15,6 +15,7 @@ import ./src/geometry { Fraction, Line, are_crossing }
 import ./src/grid { Grid, Spacing }
 import ./src/hot
 import ./src/parity
+import ./src/polygons
 import ./src/proofs/contact
 import ./src/proofs/cover
 import ./src/proofs/planarity

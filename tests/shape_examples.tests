@@ -1,11 +1,27 @@
 // Shapes that are small enough to work out by hand.
 
 import snapround {
-  Collapsed, Leftover, Original, Point, Segment, Shape, ShapeProblem, round_shapes,
+  Collapsed, CollapsedShape, Leftover, Original, Point, Polygon, RoundedShape, Segment, Shape,
+  ShapeProblem, round_shapes,
 }
 import ./drawings { points, shape }
 
 const highest = Int.max_value()
+const lowest = Int.min_value()
+
+fn polygon(outer: [(Int, Int)], holes: [List<(Int, Int)>] = []) -> Polygon {
+  Polygon { outer: points(outer), holes: holes.map(hole => points(hole)) }
+}
+
+// A shape that has lost nothing.
+fn intact(label: Str, polygons: [Polygon]) -> RoundedShape {
+  RoundedShape { label, polygons, leftovers: [], collapsed_rings: [] }
+}
+
+fn expect_polygons(rings: [List<(Int, Int)>], polygons: [Polygon], spacing: Int = 10) {
+  rounded = round_shapes([shape("area", rings)], [], spacing)
+  expect rounded.shapes == [intact("area", polygons)] and rounded.collapsed.is_empty()
+}
 
 fn leftover(x1: Int, y1: Int, x2: Int, y2: Int) -> Leftover {
   Leftover { from: Point(x1, y1), to: Point(x2, y2) }
@@ -21,16 +37,59 @@ fn lot() -> Shape {
 
 test "a lot with a yard and a well" {
   rounded = round_shapes([lot()], [], 10)
-  expect rounded.shapes[0].collapsed_rings == [2] and rounded.shapes[0].leftovers.is_empty()
+  yard = polygon([(0, 0), (60, 0), (60, 60), (0, 60)], [[(20, 20), (20, 40), (40, 40), (40, 20)]])
+  expect rounded.shapes == [RoundedShape { ..intact("lot", [yard]), collapsed_rings: [2] }]
+  expect rounded.collapsed.is_empty()
   expect rounded.lines.paths.size == 11
   expect rounded.lines.collapsed
     == [8, 9, 10].map(index => Collapsed { index, label: "lot", at: Point(10, 50) })
+}
+
+test "a neck closes" {
+  bottom = points([(0, 0), (20, 0), (20, 8), (40, 8), (40, 0), (60, 0)])
+  top = points([(60, 20), (40, 20), (40, 12), (20, 12), (20, 20), (0, 20)])
+  rounded = round_shapes([Shape("bone", [bottom + top])], [], 10)
+  ends = intact("bone", [
+    polygon([(0, 0), (20, 0), (20, 10), (20, 20), (0, 20)]),
+    polygon([(40, 0), (60, 0), (60, 20), (40, 20), (40, 10)]),
+  ])
+
+  expect rounded.shapes == [RoundedShape { ..ends, leftovers: [leftover(20, 10, 40, 10)] }]
+  expect rounded.collapsed.is_empty()
+}
+
+test "a bay's mouth closes" {
+  expect_polygons(
+    [[(0, 0), (60, 0), (60, 40), (32, 40), (40, 20), (20, 20), (28, 40), (0, 40)]],
+    [polygon([(0, 0), (60, 0), (60, 40), (30, 40), (0, 40)], [[(20, 20), (30, 40), (40, 20)]])],
+  )
+}
+
+test "one shape falls in two" {
+  expect_polygons(
+    [[(0, 0), (40, 0), (40, 40), (0, 40)], [(2, 20), (20, 10), (38, 20), (20, 30)]],
+    [
+      polygon([(0, 0), (40, 0), (40, 20), (20, 10), (0, 20)]),
+      polygon([(0, 20), (20, 30), (40, 20), (40, 40), (0, 40)]),
+    ],
+  )
+
+  expect_polygons(
+    [[(0, 0), (50, 30), (50, 0), (0, 30)]],
+    [polygon([(0, 0), (30, 20), (0, 30)]), polygon([(30, 20), (50, 0), (50, 30)])],
+  )
 }
 
 test "neighbors and a road" {
   west = shape("west", [[(0, 0), (40, 0), (46, 60), (0, 60)]])
   east = shape("east", [[(40, 0), (80, 0), (80, 60), (46, 60), (44, 40)]])
   rounded = round_shapes([west, east], [Segment("road", Point(-20, 18), Point(100, 18))], 10)
+  expect rounded.shapes == [
+    intact("west", [polygon([(0, 0), (40, 0), (40, 20), (40, 40), (50, 60), (0, 60), (0, 20)])]),
+    intact("east", [polygon([(40, 0), (80, 0), (80, 20), (80, 60), (50, 60), (40, 40), (40, 20)])]),
+  ]
+
+  expect rounded.collapsed.is_empty()
   expect rounded.lines.paths.size == 10
   expect rounded.lines.paths[0] == points([(-20, 20), (0, 20), (40, 20), (80, 20), (100, 20)])
 
@@ -49,7 +108,11 @@ test "shapes that vanish" {
   ])
   bits = shape("bits", [[], [(200, 0)], [(200, 20), (230, 20)]])
   rounded = round_shapes([wall, frame, shape("none", []), bits], [], 10)
-  expect rounded.shapes.map(one => one.label) == ["wall", "frame", "none", "bits"]
+  labels: List<Text> = ["wall", "frame", "none", "bits"]
+  expect rounded.shapes.map(one => one.label) == labels
+  expect rounded.shapes.all(one => one.polygons.is_empty())
+  expect rounded.collapsed
+    == List.filled_by(4, index => CollapsedShape { index, label: labels[index] })
   expect rounded.shapes.map(one => one.collapsed_rings) == [[0], [], [], [0, 1, 2]]
   expect rounded.shapes.map(one => one.leftovers) == [
     [leftover(0, 0, 50, 0)],
@@ -61,6 +124,43 @@ test "shapes that vanish" {
     ],
     [],
     [leftover(200, 20, 230, 20)],
+  ]
+}
+
+fn square(a: Int, b: Int) -> List<(Int, Int)> { [(a, a), (b, a), (b, b), (a, b)] }
+
+test "an island with a pond, in a lake" {
+  expect_polygons(
+    [square(31, 41), square(1, 71), square(21, 51), square(11, 61)],
+    [
+      polygon(square(0, 70), [[(10, 10), (10, 60), (60, 60), (60, 10)]]),
+      polygon(square(20, 50), [[(30, 30), (30, 40), (40, 40), (40, 30)]]),
+    ],
+  )
+}
+
+test "a shape as large as an Int allows" {
+  expect_polygons(
+    [[(lowest, lowest), (lowest, highest), (highest, highest), (highest, lowest)]],
+    [polygon(square(lowest, highest))],
+    spacing: 1,
+  )
+}
+
+test "rings that start at one vertex are sorted by their second, and not by its direction" {
+  // The upper triangle's second vertex is the lesser, as a polygon and as a hole.
+  triangles: List<List<(Int, Int)>> = [[(0, 0), (80, 10), (80, 20)], [(0, 0), (20, 30), (10, 40)]]
+  expect_polygons(triangles, [polygon(triangles[1]), polygon(triangles[0])])
+  expect_polygons(triangles + [square(-10, 90)], [
+    polygon(square(-10, 90), [[(0, 0), (10, 40), (20, 30)], [(0, 0), (80, 20), (80, 10)]]),
+  ])
+}
+
+test "shapes that overlap aren't merged" {
+  rounded = round_shapes([shape("a", [square(0, 20)]), shape("b", [square(10, 30)])], [], 10)
+  expect rounded.shapes == [
+    intact("a", [polygon([(0, 0), (20, 0), (20, 10), (20, 20), (10, 20), (0, 20)])]),
+    intact("b", [polygon([(10, 10), (20, 10), (30, 10), (30, 30), (10, 30), (10, 20)])]),
   ]
 }
 
@@ -96,7 +196,7 @@ test "a bad spacing comes first, then a loose segment, and then a shape" {
 }
 
 test "a shape is named by its own position, after shapes with no sides" {
-  far = shape("far", [[], [(0, 0)], [(0, Int.min_value())]])
+  far = shape("far", [[], [(0, 0)], [(0, lowest)]])
   expect round_shapes(
     [shape("none", []), shape("empty", [[]]), far],
     [],
