@@ -1,8 +1,9 @@
 // The package gives the model's results and failures.
 
-import snapround { Segment }
+import snapround { Segment, Shape }
 import ./drawings { Fine }
 import ./model
+import ./shape_model
 
 fn expect_agreement(segments: [Segment], spacing: Int) {
   if model.first_out_of_range(segments, spacing) is some(index) {
@@ -45,4 +46,38 @@ test "ties are still exact when a crowded drawing is blown up" (seed: Int, spaci
 test "drawings that fill several levels of the tree" {
   (count, reach, spacing) = each((70, 6, 1), (70, 12, 2), (40, 300, 7), (25, 1 << 61, 1 << 57))
   expect_agreement(drawings.scattered(count, count, reach), spacing)
+}
+
+fn expect_shapes_agree(shapes: [Shape], loose: [Segment], spacing: Int) {
+  if model.first_out_of_range(loose, spacing) is some(index) {
+    expect snapround.round_shapes(shapes, loose, spacing) fails :segment_out_of_range(index)
+  } else if shape_model.first_out_of_range(shapes, spacing) is some(index) {
+    expect snapround.round_shapes(shapes, loose, spacing) fails :shape_out_of_range(index)
+  } else {
+    expect snapround.round_shapes(shapes, loose, spacing)
+      == shape_model.round(shapes, loose, spacing)
+  }
+}
+
+test "crowded shapes, with a loose segment" (seed: Int, spacing: Fine) {
+  expect_shapes_agree(drawings.scribbles(seed, 8), drawings.scattered(seed, 1, 8), spacing)
+}
+
+test "shapes with holes and islands that touch" (seed: Int) {
+  expect_shapes_agree([drawings.mosaic(seed, 3, 2)], [], 1)
+}
+
+test "shapes with any coordinates and any spacing" (
+  rings: [[(Int, Int); 3]; 2],
+  loose: (Int, Int, Int, Int),
+  spacing: Positive,
+) {
+  shapes = rings.map(ring => Shape("triangle", [drawings.points(ring)]))
+  expect_shapes_agree(shapes, drawings.labeled([loose]), spacing)
+}
+
+test "shapes of every magnitude, on a fine grid and a coarse one" {
+  bits = each(3..=62)
+  spacing = each(1, (1 << (bits - 2)) - 1)
+  expect_shapes_agree(drawings.scribbles(bits, (1 << bits) - 1), [], spacing)
 }

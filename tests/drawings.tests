@@ -34,3 +34,36 @@ pub fn points(pairs: [(Int, Int)]) -> List<Point> { pairs.map(((x, y)) => Point(
 pub fn shape(label: Str, rings: [List<(Int, Int)>]) -> Shape {
   Shape(label, rings.map(ring => points(ring)))
 }
+
+// Returns two shapes of up to three rings, each of up to five points from `-reach` to `reach`.
+pub fn scribbles(seed: Int, reach: Int) -> List<Shape> {
+  var rng = random.new(seed)
+  List.filled_by(2, index => {
+    rings = List.filled_by(rng.between(1, 3 - index), _ => {
+      List.filled_by(rng.between(0, 5), _ => {
+        Point(rng.between(-reach, reach), rng.between(-reach, reach))
+      })
+    })
+
+    Shape("shape {index}", rings)
+  })
+}
+
+// Returns a shape of triangles that each fill half a cell of a small lattice, within a few frames.
+// It's rich in holes, islands and rings that touch.
+pub fn mosaic(seed: Int, cells: Int, cell_width: Int) -> Shape {
+  var rng = random.new(seed), rings = List<List<Point>>()
+  for margin in 0..rng.between(0, 3) {
+    (low, high) = ((margin - 1) * cell_width, (cells + 1 - margin) * cell_width)
+    rings.push(points([(low, low), (high, low), (high, high), (low, high)]))
+  }
+
+  for _ in 0..rng.between(1, cells * cells) {
+    (x, y) = (rng.below(cells), rng.below(cells))
+    var corners = points([(x, y), (x + 1, y), (x + 1, y + 1), (x, y + 1)])
+    corners.remove(rng.below(4))
+    rings.push(corners.map(corner => Point(corner.x * cell_width, corner.y * cell_width)))
+  }
+
+  Shape("mosaic", rings)
+}

@@ -1,0 +1,153 @@
+// Rounding shapes as the ticket words it, slowly. It calls none of the package's code, and has no
+// sweep: it casts a ray from each edge, traces borders by their angles, and tries each hole in each
+// outer ring.
+
+import snapround {
+  CollapsedShape, Leftover, Point, Polygon, RoundedShape, RoundedShapes, Segment, Shape,
+}
+import ./fractions { Fraction, Vector, vector, whole }
+import ./model { stroke }
+
+pub data Side { from: Point, to: Point }
+
+// The sides of a ring that's given to the package.
+pub fn given_sides(ring: [Point]) -> List<Side> {
+  is_closed = ring.size >= 2 and ring.first() == ring.last()
+  sides(ring[..ring.size - Int(is_closed)])
+}
+
+pub fn sides(ring: [Point]) -> List<Side> {
+  List.filled_by(ring.size, at => Side { from: ring[at], to: ring[(at + 1) % ring.size] })
+}
+
+pub fn segments_of(shapes: [Shape]) -> List<Segment> {
+  shapes.flat_map(shape => {
+    shape.rings.flat_map(given_sides).map(side => Segment(shape.label, side.from, side.to))
+  })
+}
+
+pub fn first_out_of_range(shapes: [Shape], spacing: Int) -> Int? {
+  shapes.find_where(shape => model.first_out_of_range(segments_of([shape]), spacing) is not none)
+}
+
+// Returns the whole result, or none if a hot square's center doesn't fit in an Int.
+pub fn round(shapes: [Shape], loose: [Segment], spacing: Int) -> RoundedShapes? {
+  lines = try model.round(loose + segments_of(shapes), spacing)
+  var rounded = List<RoundedShape>(), collapsed = List<CollapsedShape>(), next = loose.size
+  for index, shape in shapes {
+    var runs = List<Side>(), collapsed_rings = List<Int>()
+    for position, ring in shape.rings {
+      count = given_sides(ring).size
+      own = lines.edges.flat_map(edge => {
+        originals = edge.originals.filter(original => next <= original.index < next + count)
+        originals.map(_ => Side { from: edge.from, to: edge.to })
+      })
+
+      if with_parity(own, 1).is_empty() { collapsed_rings.push(position) }
+      runs += own
+      next += count
+    }
+
+    polygons = polygons_of(with_parity(runs, 1))
+    leftovers = with_parity(runs, 0).map(edge => Leftover { from: edge.from, to: edge.to })
+    if polygons.is_empty() { collapsed.push(CollapsedShape { index, label: shape.label }) }
+    rounded.push(RoundedShape { label: shape.label, polygons, leftovers, collapsed_rings })
+  }
+
+  RoundedShapes { lines, shapes: rounded, collapsed }
+}
+
+fn with_parity(runs: [Side], parity: Int) -> List<Side> {
+  edges = Set.of(runs).keys().filter(edge => runs.count(run => run == edge) % 2 == parity)
+  edges.sorted_by(edge => spelled([edge.from, edge.to]))
+}
+
+pub fn spelled(ring: [Point]) -> List<(Int, Int)> { ring.map(point => (point.x, point.y)) }
+
+fn polygons_of(edges: [Side]) -> List<Polygon> {
+  turned = edges.map(edge => if encloses(edges, edge.middle()) { edge.turned() } else { edge })
+  rings = walks(turned).flat_map(split).map(from_least).sorted_by(spelled)
+  outers = rings.filter(ring => double_area(ring).sign() > 0)
+  var polygons = outers.map(outer => Polygon { outer, holes: [] })
+  for hole in rings.filter(ring => double_area(ring).sign() < 0) {
+    var around = outers.filter(outer => encloses(sides(outer), sides(hole)[0].middle()))
+    around.sort_with((a, b) => double_area(a).compare(double_area(b)) < 0)
+    polygons[outers.find(around[0]) else panic("it's an outer ring")].holes.push(hole)
+  }
+
+  polygons
+}
+
+// Goes around with the inside on the left, and always takes the sharpest turn to the left.
+fn walks(edges: [Side]) -> List<List<Point>> {
+  var all = List<List<Point>>(), taken = Set<Side>()
+  for first in edges {
+    var walk = List<Point>(), edge = first
+    while taken.add(edge) {
+      walk.push(edge.from)
+      var exits = edges.filter(exit => exit.from == edge.to)
+      exits.sort_with((a, b) => turns_farther_left(edge, a, b))
+      edge = exits[0]
+    }
+
+    if not walk.is_empty() { all.push(walk) }
+  }
+
+  all
+}
+
+fn turns_farther_left(arrival: Side, a: Side, b: Side) -> Bool {
+  (a_turn, b_turn) = (turn(arrival, a), turn(arrival, b))
+  if a_turn == b_turn { turn(b, a) > 0 } else { a_turn > b_turn }
+}
+
+fn turn(a: Side, b: Side) -> Int {
+  stroke(a.from, a.to).step.cross(stroke(b.from, b.to).step).sign()
+}
+
+// Cuts a walk in two wherever it repeats a vertex.
+fn split(walk: [Point]) -> List<List<Point>> {
+  for end, point in walk {
+    if walk[..end].find(point) is some(start) {
+      return split(walk[start..end]) + split(walk[..start] + walk[end..])
+    }
+  }
+
+  [copy walk]
+}
+
+fn from_least(ring: [Point]) -> List<Point> {
+  List.filled_by(ring.size, at => ring[at..] + ring[..at]).sorted_by(spelled)[0]
+}
+
+// This is positive if the ring runs counterclockwise.
+pub fn double_area(ring: [Point]) -> Fraction {
+  var total = whole(0)
+  for side in sides(ring) {
+    total = total.plus(vector(side.from.x, side.from.y).cross(vector(side.to.x, side.to.y)))
+  }
+
+  total
+}
+
+// Whether a ray down from the point crosses the sides an odd number of times. A point that's on a
+// side counts as just below it, or just to the right of an upright one.
+pub fn encloses(all: [Side], point: Vector) -> Bool {
+  column = point.x.floor().to_int() else panic("the point is among the sides")
+  crossed = all.count(side => {
+    (left, right) = if side.from.x < side.to.x {
+      (side.from, side.to)
+    } else {
+      (side.to, side.from)
+    }
+
+    left.x <= column < right.x
+      and stroke(left, right).step.cross(point.minus(vector(left.x, left.y))).sign() > 0
+  })
+
+  crossed % 2 == 1
+}
+
+pub fn Side.middle(self) -> Vector { stroke(@from, @to).at(whole(1).half()) }
+
+pub fn Side.turned(self) -> Side { Side { from: @to, to: @from } }
