@@ -67,3 +67,29 @@ pub fn mosaic(seed: Int, cells: Int, cell_width: Int) -> Shape {
 
   Shape("mosaic", rings)
 }
+
+// Returns shapes that cover the square from -100 to 100 with no gap or overlap. In the middle are
+// thin triangles, which often have a corner partway along a neighbor's side.
+pub fn tiling(seed: Int) -> List<Shape> {
+  var rng = random.new(seed)
+  middle = points([(-12, -12), (12, -12), (12, 12), (-12, 12)])
+  var triangles: List<List<Point>> = [middle[..3], middle[2..] + [middle[0]]]
+  for _ in 0..rng.between(1, 20) {
+    at = rng.below(triangles.size)
+    rng.shuffle(edit triangles[at])
+    (a, b, c) = (triangles[at][0], triangles[at][1], triangles[at][2])
+    steps = (b.x - a.x).gcd(b.y - a.y)
+    if steps < 2 { continue }
+
+    step = rng.between(1, steps - 1)
+    cut = Point(a.x + (b.x - a.x) / steps * step, a.y + (b.y - a.y) / steps * step)
+    triangles[at] = [a, cut, c]
+    triangles.push([cut, b, c])
+  }
+
+  var shapes = List.filled_by(4, index => Shape("shape {index}", []))
+  shapes[0].rings = [middle, points([(-100, -100), (100, -100), (100, 100), (-100, 100)])]
+  for triangle in triangles { shapes[rng.below(shapes.size)].rings.push(triangle) }
+
+  shapes
+}

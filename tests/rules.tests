@@ -75,7 +75,7 @@ test "a segment isn't covered by a path that's only near its ends and its quarte
   expect not is_covered(segment, [Point(0, 0), Point(50, 8), Point(100, 0), Point(400, 0)], 10)
 }
 
-fn is_close(squared_distance: Fraction, spacing: Int) -> Bool {
+pub fn is_close(squared_distance: Fraction, spacing: Int) -> Bool {
   diagonal = vector(spacing, spacing)
   squared_distance.compare(diagonal.dot(diagonal).over(whole(4))) <= 0
 }
