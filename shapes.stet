@@ -8,6 +8,8 @@ part of snapround
 pub data Shape { label: Text, rings: List<List<Point>> }
 
 pub fn Shape.new(take label: Text, take rings: List<List<Point>>) -> Shape {
+  claim result.label == old label and result.rings == old rings
+
   Shape { label, rings }
 }
 
@@ -68,6 +70,25 @@ ShapeProblem is Shown {
 // of `spacing`.
 pub fn round_shapes(shapes: [Shape], segments: [Segment], spacing: Int) -> RoundedShapes
     fails ShapeProblem {
+  spec has_far_segment = spacing >= 1
+    and any segment in segments { not is_in_range(segment, spacing) }
+  spec has_far_shape = spacing >= 1 and any shape in shapes { not shape.is_in_range(spacing) }
+
+  claim terminates
+  claim fails == (spacing < 1 or has_far_segment or has_far_shape)
+  claim if spacing < 1 { fails :bad_spacing(spacing) }
+  claim if has_far_segment {
+    fails :segment_out_of_range(index) and is_first_out_of_range(segments, spacing, index)
+  }
+
+  claim if has_far_shape and not has_far_segment {
+    fails :shape_out_of_range(index) and is_first_shape_out_of_range(shapes, spacing, index)
+  }
+
+  claim if succeeds {
+    round(followed_by_sides(segments, shapes), spacing) returns lines and result.lines == lines
+  }
+
   grid = Grid { spacing: Spacing.of(spacing) else fail :bad_spacing(spacing) }
   if segments.find_where(segment => not grid.can_snap(segment.line())) is some(index) {
     fail :segment_out_of_range(index)
@@ -85,10 +106,13 @@ pub fn round_shapes(shapes: [Shape], segments: [Segment], spacing: Int) -> Round
   RoundedShapes { lines, collapsed: collapsed_shapes(rounded), shapes: rounded }
 }
 
-// `paths` has one path for each side of each shape.
 fn rebuild_all(shapes: [Shape], paths: [List<Point>]) -> List<RoundedShape> {
+  proved require paths.size == sides_in_shapes(shapes)
+
   var rounded = List<RoundedShape>(), start = 0
-  for shape in shapes {
+  for at, shape in shapes {
+    invariant start == sides_in_shapes(shapes[..at])
+
     end = start + shape.rings.sum(ring => side_count(ring))
     rounded.push(rebuild(shape, paths[start..end]))
     start = end
@@ -98,6 +122,8 @@ fn rebuild_all(shapes: [Shape], paths: [List<Point>]) -> List<RoundedShape> {
 }
 
 fn rebuild(shape: Shape, paths: [List<Point>]) -> RoundedShape {
+  proved require paths.size == sides_in(shape.rings)
+
   edges = parity.of(paths)
   leftovers = edges.even.map(edge => Leftover { from: edge.from, to: edge.to })
   RoundedShape {
@@ -109,8 +135,12 @@ fn rebuild(shape: Shape, paths: [List<Point>]) -> RoundedShape {
 }
 
 fn collapsed_rings(rings: [List<Point>], paths: [List<Point>]) -> List<Int> {
+  proved require paths.size == sides_in(rings)
+
   var collapsed = List<Int>(), start = 0
   for position, ring in rings {
+    invariant start == sides_in(rings[..position])
+
     end = start + side_count(ring)
     if parity.of(paths[start..end]).odd.is_empty() { collapsed.push(position) }
     start = end
@@ -129,19 +159,30 @@ fn collapsed_shapes(shapes: [RoundedShape]) -> List<CollapsedShape> {
 }
 
 fn Shape.can_snap_to(self, grid: Grid) -> Bool {
+  claim result == @is_in_range(grid.spacing)
+
   @rings.all(ring => ring.all(point => grid.snap(point) is not none))
 }
 
 fn followed_by_sides(segments: [Segment], shapes: [Shape]) -> List<Segment> {
+  claim result == segments + shapes.flat_map(shape => shape_sides(shape))
+  claim result.size == segments.size + sides_in_shapes(shapes)
+
   var all = copy segments
-  for shape in shapes {
-    for ring in shape.rings { all.append(sides_of(shape.label, ring)) }
-  }
+  for shape in shapes { all.append(shape.sides()) }
 
   all
 }
 
+fn Shape.sides(self) -> List<Segment> {
+  claim result == shape_sides(self)
+
+  @rings.flat_map(ring => sides_of(@label, ring))
+}
+
 fn sides_of(label: Str, ring: [Point]) -> List<Segment> {
+  claim result == ring_sides(label, ring)
+
   count = side_count(ring)
   List.filled_by(
     count,
@@ -150,5 +191,55 @@ fn sides_of(label: Str, ring: [Point]) -> List<Segment> {
 }
 
 fn side_count(ring: [Point]) -> Size {
+  claim result == corners_of(ring).size
+
   if ring.size >= 2 and ring[ring.size - 1] == ring[0] { ring.size - 1 } else { ring.size }
+}
+
+// Claims are written in the terms below.
+
+spec fn Shape.is_in_range(self, spacing: Spacing) -> Bool {
+  every ring in @rings {
+    every point in ring {
+      Grid { spacing }.has_squares_for(Line { from: point, to: point })
+    }
+  }
+}
+
+spec fn is_first_shape_out_of_range(shapes: [Shape], spacing: Spacing, index: Int) -> Bool {
+  0 <= index < shapes.size
+    and not shapes[index].is_in_range(spacing)
+    and every earlier in 0..index { shapes[earlier].is_in_range(spacing) }
+}
+
+// A ring without its last point, if that repeats the first.
+spec fn corners_of(ring: [Point]) -> [Point] {
+  if ring.size >= 2 and ring.last() == ring.first() { ring[..ring.size - 1] } else { ring }
+}
+
+spec fn ring_sides(label: Str, ring: [Point]) -> [Segment] {
+  corners = corners_of(ring)
+  range_list(0, corners.size).map(at => {
+    Segment {
+      label,
+      from: corners[at],
+      to: corners[if at == corners.size - 1 { 0 } else { at + 1 }],
+    }
+  })
+}
+
+spec fn shape_sides(shape: Shape) -> [Segment] {
+  claim result.size == sides_in(shape.rings) by { sides_add_up(shape.label, shape.rings) }
+
+  shape.rings.flat_map(ring => ring_sides(shape.label, ring))
+}
+
+spec fn sides_in(rings: [List<Point>]) -> Int { rings.sum(ring => corners_of(ring).size) }
+
+spec fn sides_in_shapes(shapes: [Shape]) -> Int { shapes.sum(shape => sides_in(shape.rings)) }
+
+proof fn sides_add_up(label: Str, rings: [List<Point>]) {
+  claim rings.flat_map(ring => ring_sides(label, ring)).size == sides_in(rings)
+
+  if rings.size > 0 { sides_add_up(label, rings[..rings.size - 1]) }
 }

@@ -37,12 +37,16 @@ type Role { is_floor: Bool, leader: Int }
 
 // Returns each edge's role, with the first edge of its piece as its leader.
 fn sweep(edges: [Line]) -> List<Role> {
+  claim result.size == edges.size
+
   var vertices = edges.flat_map(edge => [edge.from, edge.to]).sorted()
   vertices.dedup()
 
   var roles = List.filled_by(edges.size, id => Role { is_floor: false, leader: id })
   var front = Front(), starting = List<Strand>(), next = 0
   for vertex in vertices {
+    invariant lead_back(roles), 0 <= next <= edges.size, front.has_ids_below(edges.size)
+
     starting.clear()
     while edges.get(next) is some(edge) and edge.from == vertex {
       starting.push(Strand { id: next, edge })
@@ -71,17 +75,31 @@ fn sweep(edges: [Line]) -> List<Role> {
 }
 
 fn join(edit roles: [Role], floor: Int, ceiling: Int) {
+  proved require lead_back(roles), 0 <= floor < roles.size, 0 <= ceiling < roles.size
+  claim lead_back(roles)
+
   (a, b) = (last_leader(edit roles, floor), last_leader(edit roles, ceiling))
   roles[max(a, b)].leader = min(a, b)
 }
 
 // This halves the way as it goes, so that no long chain is followed twice.
 fn last_leader(edit roles: [Role], id: Int) -> Int {
+  proved require lead_back(roles), 0 <= id < roles.size
+  claim lead_back(roles) and 0 <= result <= id
+
   var at = id
   while roles[at].leader != at {
+    decreases at
+
     roles[at].leader = roles[roles[at].leader].leader
     at = roles[at].leader
   }
 
   at
+}
+
+// Claims are written in the terms below.
+
+spec fn lead_back(roles: [Role]) -> Bool {
+  every id, role in roles { 0 <= role.leader <= id }
 }

@@ -14,6 +14,8 @@ pub fn along(border: [Line]) -> List<List<Point>> {
   for first in border {
     var here = first.from
     while exits.get(here)?.pop() is some(edge) {
+      decreases exits.values().sum(edges => edges.size)
+
       if trail.follow(edge) is some(circuit) { rings.push(ring_of(circuit)) }
       here = edge.to
     }
