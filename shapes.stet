@@ -89,6 +89,12 @@ pub fn round_shapes(shapes: [Shape], segments: [Segment], spacing: Int) -> Round
     round(followed_by_sides(segments, shapes), spacing) returns lines and result.lines == lines
   }
 
+  claim if succeeds {
+    are_rebuilt(shapes, result.lines.paths[segments.size..], result.shapes)
+  }
+
+  claim if succeeds { are_collapsed_shapes_of(result.shapes, result.collapsed) }
+
   grid = Grid { spacing: Spacing.of(spacing) else fail :bad_spacing(spacing) }
   if segments.find_where(segment => not grid.can_snap(segment.line())) is some(index) {
     fail :segment_out_of_range(index)
@@ -108,10 +114,12 @@ pub fn round_shapes(shapes: [Shape], segments: [Segment], spacing: Int) -> Round
 
 fn rebuild_all(shapes: [Shape], paths: [List<Point>]) -> List<RoundedShape> {
   proved require paths.size == sides_in_shapes(shapes)
+  claim are_rebuilt(shapes, paths, result)
 
   var rounded = List<RoundedShape>(), start = 0
   for at, shape in shapes {
-    invariant start == sides_in_shapes(shapes[..at])
+    invariant start == sides_in_shapes(shapes[..at]), rounded.size == at
+    invariant every done, one in rounded { is_rebuilt_at(shapes, paths, done, one) }
 
     end = start + shape.rings.sum(ring => side_count(ring))
     rounded.push(rebuild(shape, paths[start..end]))
@@ -123,23 +131,39 @@ fn rebuild_all(shapes: [Shape], paths: [List<Point>]) -> List<RoundedShape> {
 
 fn rebuild(shape: Shape, paths: [List<Point>]) -> RoundedShape {
   proved require paths.size == sides_in(shape.rings)
+  claim is_rebuilt(shape, paths, result)
 
   edges = parity.of(paths)
-  leftovers = edges.even.map(edge => Leftover { from: edge.from, to: edge.to })
   RoundedShape {
     label: shape.label,
     polygons: polygons.enclosed_by(edges.odd),
-    leftovers: leftovers.sorted_by(leftover => (leftover.from, leftover.to)),
+    leftovers: leftovers_of(edges.even),
     collapsed_rings: collapsed_rings(shape.rings, paths),
   }
 }
 
+fn leftovers_of(edges: [Line]) -> List<Leftover> {
+  proved require every edge: Line { edges.count_of(edge) <= 1 }
+  claim every one: Leftover {
+    result.has(one) == edges.has(Line { from: one.from, to: one.to })
+  }
+
+  claim are_rising(result)
+
+  leftovers = edges.map(edge => Leftover { from: edge.from, to: edge.to })
+  leftovers.sorted_by(leftover => (leftover.from, leftover.to))
+}
+
 fn collapsed_rings(rings: [List<Point>], paths: [List<Point>]) -> List<Int> {
   proved require paths.size == sides_in(rings)
+  claim are_collapsed_rings_of(rings, paths, result)
 
   var collapsed = List<Int>(), start = 0
   for position, ring in rings {
     invariant start == sides_in(rings[..position])
+    invariant every at: Int {
+      collapsed.has(at) == (at < position and is_collapsed_ring(rings, paths, at))
+    }
 
     end = start + side_count(ring)
     if parity.of(paths[start..end]).odd.is_empty() { collapsed.push(position) }
@@ -150,6 +174,8 @@ fn collapsed_rings(rings: [List<Point>], paths: [List<Point>]) -> List<Int> {
 }
 
 fn collapsed_shapes(shapes: [RoundedShape]) -> List<CollapsedShape> {
+  claim are_collapsed_shapes_of(shapes, result)
+
   var collapsed = List<CollapsedShape>()
   for index, shape in shapes {
     if shape.polygons.is_empty() { collapsed.push(CollapsedShape { index, label: shape.label }) }
@@ -237,6 +263,78 @@ spec fn shape_sides(shape: Shape) -> [Segment] {
 spec fn sides_in(rings: [List<Point>]) -> Int { rings.sum(ring => corners_of(ring).size) }
 
 spec fn sides_in_shapes(shapes: [Shape]) -> Int { shapes.sum(shape => sides_in(shape.rings)) }
+
+// `paths` has a path for each side of each shape.
+spec fn are_rebuilt(shapes: [Shape], paths: [List<Point>], rounded: [RoundedShape]) -> Bool {
+  rounded.size == shapes.size and every at, one in rounded { is_rebuilt_at(shapes, paths, at, one) }
+}
+
+spec fn is_rebuilt_at(
+  shapes: [Shape],
+  paths: [List<Point>],
+  at: Int,
+  rounded: RoundedShape,
+) -> Bool {
+  if not 0 <= at < shapes.size { return false }
+  start = sides_in_shapes(shapes[..at])
+  end = start + sides_in(shapes[at].rings)
+  0 <= start <= end <= paths.size and is_rebuilt(shapes[at], paths[start..end], rounded)
+}
+
+spec fn is_rebuilt(shape: Shape, paths: [List<Point>], rounded: RoundedShape) -> Bool {
+  rounded.label == shape.label
+    and are_leftovers_of(paths, rounded.leftovers)
+    and are_collapsed_rings_of(shape.rings, paths, rounded.collapsed_rings)
+}
+
+spec fn are_leftovers_of(paths: [List<Point>], leftovers: [Leftover]) -> Bool {
+  (every one: Leftover {
+    leftovers.has(one) == parity.is_run_evenly(paths, Line { from: one.from, to: one.to })
+  }) and are_rising(leftovers)
+}
+
+spec fn are_rising(leftovers: [Leftover]) -> Bool {
+  every i in 0..leftovers.size {
+    every j in 0..i {
+      leftovers[j].from.is_before(leftovers[i].from)
+        or (leftovers[j].from == leftovers[i].from and leftovers[j].to.is_before(leftovers[i].to))
+    }
+  }
+}
+
+spec fn are_collapsed_rings_of(
+  rings: [List<Point>],
+  paths: [List<Point>],
+  positions: [Int],
+) -> Bool {
+  (every at: Int { positions.has(at) == is_collapsed_ring(rings, paths, at) })
+    and every i in 0..positions.size {
+      every j in 0..i { positions[j] < positions[i] }
+    }
+}
+
+spec fn is_collapsed_ring(rings: [List<Point>], paths: [List<Point>], at: Int) -> Bool {
+  if not 0 <= at < rings.size { return false }
+  start = sides_in(rings[..at])
+  end = start + corners_of(rings[at]).size
+  0 <= start <= end <= paths.size and parity.has_no_odd_edge(paths[start..end])
+}
+
+spec fn are_collapsed_shapes_of(shapes: [RoundedShape], reports: [CollapsedShape]) -> Bool {
+  (every report in reports {
+    0 <= report.index < shapes.size
+      and report.label == shapes[report.index].label
+      and shapes[report.index].polygons.is_empty()
+  })
+    and (every index, shape in shapes {
+      if shape.polygons.is_empty() {
+        any report in reports { report.index == index }
+      }
+    })
+    and every i in 0..reports.size {
+      every j in 0..i { reports[j].index < reports[i].index }
+    }
+}
 
 proof fn sides_add_up(label: Str, rings: [List<Point>]) {
   claim rings.flat_map(ring => ring_sides(label, ring)).size == sides_in(rings)

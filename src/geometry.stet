@@ -108,6 +108,11 @@ pub fn Line.reaches_first(self, a: Point, b: Point) -> Bool {
 
 // Claims are written in the terms below, whose numbers have no limit.
 
+// This is spelled out, since the code's `<` depends on the order of Point's fields.
+pub spec fn Point.is_before(self, other: Point) -> Bool {
+  @x < other.x or (@x == other.x and @y < other.y)
+}
+
 // The number `top / bottom`.
 pub spec data Fraction { top: Int, bottom: Int }
 
