@@ -113,7 +113,7 @@ pub fn round_shapes(shapes: [Shape], segments: [Segment], spacing: Int) -> Round
 }
 
 fn rebuild_all(shapes: [Shape], paths: [List<Point>]) -> List<RoundedShape> {
-  proved require paths.size == sides_in_shapes(shapes)
+  proved require paths.size == sides_in_shapes(shapes), parity.have_no_repeats(paths)
   claim are_rebuilt(shapes, paths, result)
 
   var rounded = List<RoundedShape>(), start = 0
@@ -130,7 +130,7 @@ fn rebuild_all(shapes: [Shape], paths: [List<Point>]) -> List<RoundedShape> {
 }
 
 fn rebuild(shape: Shape, paths: [List<Point>]) -> RoundedShape {
-  proved require paths.size == sides_in(shape.rings)
+  proved require paths.size == sides_in(shape.rings), parity.have_no_repeats(paths)
   claim is_rebuilt(shape, paths, result)
 
   edges = parity.of(paths)
@@ -283,6 +283,10 @@ spec fn is_rebuilt_at(
 
 spec fn is_rebuilt(shape: Shape, paths: [List<Point>], rounded: RoundedShape) -> Bool {
   rounded.label == shape.label
+    and polygons.are_well_formed(rounded.polygons)
+    and (every edge: Line {
+      polygons.uses_in_polygons(rounded.polygons, edge) == parity.runs(paths, edge) % 2
+    })
     and are_leftovers_of(paths, rounded.leftovers)
     and are_collapsed_rings_of(shape.rings, paths, rounded.collapsed_rings)
 }

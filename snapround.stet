@@ -90,6 +90,7 @@ pub fn round(segments: [Segment], spacing: Int) -> Rounded fails Problem {
 
   claim if succeeds { follows_hot_squares(segments, spacing, result.paths) }
   claim if succeeds { go_forward(segments, spacing, result.paths) }
+  claim if succeeds { parity.have_no_repeats(result.paths) }
   claim if succeeds { keeps_ends(segments, spacing, result.paths) }
   claim if succeeds { is_on_grid(spacing, result.paths) }
   claim if succeeds { never_strays(segments, spacing, result.paths) }

@@ -1,6 +1,7 @@
 // Finds which edges some paths run along an odd number of times, and which an even number.
 
 import ./geometry { Line, Point }
+import ./proofs/squares { has_no_repeats }
 
 // The edges that the paths run along, in either direction. Each is in one list, once, and starts at
 // its lesser end.
@@ -13,6 +14,11 @@ pub fn of(paths: [List<Point>]) -> Parity {
   }
 
   claim result.odd.is_empty() == has_no_odd_edge(paths)
+  claim every edge in result.odd {
+    if have_no_repeats(paths) { edge.from.is_before(edge.to) }
+  } by {
+    run_edge_rises(paths, edge)
+  }
 
   var is_odd = Map<Line, Bool>()
   for index, path in paths {
@@ -69,4 +75,25 @@ pub spec fn is_between(edge: Line, a: Point, b: Point) -> Bool {
 
 spec fn records(is_odd: Map<Line, Bool>, edge: Line, count: Int) -> Bool {
   if count == 0 { not is_odd.has(edge) } else { is_odd.get(edge) == (count % 2 == 1) }
+}
+
+pub spec fn have_no_repeats(paths: [List<Point>]) -> Bool {
+  every path in paths { has_no_repeats(path) }
+}
+
+proof fn run_edge_rises(paths: [List<Point>], edge: Line) {
+  claim if have_no_repeats(paths) and runs(paths, edge) > 0 { edge.from.is_before(edge.to) }
+
+  if have_no_repeats(paths) and not edge.from.is_before(edge.to) {
+    prove every path in paths { runs_before(path, path.size, edge) == 0 } by {
+      only_rising_edges_are_run(path, path.size, edge)
+    }
+  }
+}
+
+proof fn only_rising_edges_are_run(path: [Point], end: Int, edge: Line) {
+  require has_no_repeats(path), not edge.from.is_before(edge.to)
+  claim runs_before(path, end, edge) == 0
+
+  if end >= 2 { only_rising_edges_are_run(path, end - 1, edge) }
 }

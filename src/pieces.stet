@@ -7,18 +7,27 @@
 
 import ./front { Front, Strand }
 import ./geometry { Line }
+import ./rings { uses }
 
 // Returns the border of each piece: its edges, each turned so that the piece is on its left.
 //
 // The edges have to start at their lesser ends and meet only at their ends, with an even number at
 // each vertex.
 pub fn borders(edges: [Line]) -> List<List<Line>> {
+  claim every edge: Line {
+    result.sum(border => uses(border, edge)) == uses(edges, edge)
+  }
+
   var ordered = copy edges
   ordered.sort_with(starts_first)
   roles = sweep(ordered)
 
   var by_piece = Map<Int, List<Line>>()
   for id, edge in ordered {
+    invariant every other: Line {
+      by_piece.values().sum(border => uses(border, other)) == uses(ordered[..id], other)
+    }
+
     turned = if roles[id].is_floor { edge } else { Line { from: edge.to, to: edge.from } }
     by_piece.get_or_insert(roles[id].leader, []).push(turned)
   }
