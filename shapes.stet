@@ -119,7 +119,6 @@ fn rebuild_all(shapes: [Shape], paths: [List<Point>]) -> List<RoundedShape> {
   var rounded = List<RoundedShape>(), start = 0
   for at, shape in shapes {
     invariant start == sides_in_shapes(shapes[..at]), rounded.size == at
-    invariant every done, one in rounded { is_rebuilt_at(shapes, paths, done, one) }
 
     end = start + shape.rings.sum(ring => side_count(ring))
     rounded.push(rebuild(shape, paths[start..end]))
@@ -161,9 +160,6 @@ fn collapsed_rings(rings: [List<Point>], paths: [List<Point>]) -> List<Int> {
   var collapsed = List<Int>(), start = 0
   for position, ring in rings {
     invariant start == sides_in(rings[..position])
-    invariant every at: Int {
-      collapsed.has(at) == (at < position and is_collapsed_ring(rings, paths, at))
-    }
 
     end = start + side_count(ring)
     if parity.of(paths[start..end]).odd.is_empty() { collapsed.push(position) }

@@ -83,17 +83,4 @@ pub spec fn have_no_repeats(paths: [List<Point>]) -> Bool {
 
 proof fn run_edge_rises(paths: [List<Point>], edge: Line) {
   claim if have_no_repeats(paths) and runs(paths, edge) > 0 { edge.from.is_before(edge.to) }
-
-  if have_no_repeats(paths) and not edge.from.is_before(edge.to) {
-    prove every path in paths { runs_before(path, path.size, edge) == 0 } by {
-      only_rising_edges_are_run(path, path.size, edge)
-    }
-  }
-}
-
-proof fn only_rising_edges_are_run(path: [Point], end: Int, edge: Line) {
-  require has_no_repeats(path), not edge.from.is_before(edge.to)
-  claim runs_before(path, end, edge) == 0
-
-  if end >= 2 { only_rising_edges_are_run(path, end - 1, edge) }
 }

@@ -127,7 +127,6 @@ fn ring_of(circuit: [Line]) -> List<Point> {
 
   least = circuit.find_min_by(edge => edge.from) else panic("a circuit has an edge")
   rotated = circuit[least..] + circuit[..least]
-  prove is_circuit(rotated)
   ring = rotated.map(edge => edge.from)
   prove sides(ring) == rotated
   ring

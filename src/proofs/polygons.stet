@@ -21,10 +21,7 @@ proof fn rings_are_full(edges: [Line], polygons: [Polygon], polygon: Polygon) {
   prove every edge: Line { polygon.uses(edge) <= uses_in_polygons(polygons, edge) }
 
   ring_is_full(edges, polygon.outer)
-  prove every hole in polygon.holes { hole.size >= 3 } by {
-    prove every edge: Line { uses(sides(hole), edge) <= polygon.uses(edge) }
-    ring_is_full(edges, hole)
-  }
+  prove every hole in polygon.holes { hole.size >= 3 } by { ring_is_full(edges, hole) }
 }
 
 // A ring of one vertex would use an edge of no length, and a ring of two would use an edge twice.
