@@ -156,6 +156,21 @@ test "rings that start at one vertex are sorted by their second, and not by its 
   ])
 }
 
+test "each hole goes with its own island, when the sweep's front has several blocks" {
+  // The islands are one above another, and start and end in no order.
+  islands = List.filled_by(500, row => {
+    (left, right, y) = (row * 37 % 101, 200 + row * 53 % 103, row * 10)
+    polygon(
+      [(left, y), (right, y), (right, y + 9), (left, y + 9)],
+      [[(left + 2, y + 2), (left + 2, y + 7), (right - 2, y + 4)]],
+    )
+  })
+
+  rings = islands.flat_map(island => island.holes + [island.outer])
+  expect round_shapes([Shape("islands", rings)], [], 1).shapes[0].polygons
+    == islands.sorted_by(island => island.outer[0])
+}
+
 test "shapes that overlap aren't merged" {
   rounded = round_shapes([shape("a", [square(0, 20)]), shape("b", [square(10, 30)])], [], 10)
   expect rounded.shapes == [
