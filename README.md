@@ -1,7 +1,7 @@
 # snapround
 Rounds a drawing's segments onto a coarser grid, without creating a new crossing.
 
-Rounding each point alone can push a corner through a nearby line. This package marks as *hot* every grid square that holds an endpoint or a crossing, and bends each segment through the centers of the hot squares that it passes. You get short shared edges, each listing the segments that run along it.
+Rounding each point alone can push a corner through a nearby line. This package marks as *hot* every grid square that holds an endpoint or a crossing, and bends each segment through the centers of the hot squares that it passes. You get short shared edges, each listing the segments that run along it. Closed shapes come back as valid polygons.
 
 ## Using it
 Add it to your project with `stet add PATH/TO/THIS/FOLDER local/snapround`, and then:
@@ -43,6 +43,70 @@ demo/main.stet is a longer program to start from.
 
 Grid points are the multiples of `spacing`, and a coordinate that's exactly halfway rounds up. Any Int will do as a coordinate, and all the arithmetic is exact. The call fails with `:bad_spacing(spacing)` if the spacing is below 1, and with `:out_of_range(index)` if an end of that segment would round to a number that doesn't fit in an Int.
 
+## Shapes
+`round_shapes(shapes, segments, spacing)` rounds areas together with any loose segments, such as roads.
+
+```stet
+import local/snapround { Point, Segment, Shape }
+
+fn show(ring: [Point]) -> Text { ring.map(point => "({point.x}, {point.y})").join(" ") }
+
+fn main() {
+  lot = Shape("lot", [
+    [Point(2, 1), Point(-3, 58), Point(61, 62), Point(58, -4)],
+    [Point(21, 19), Point(39, 22), Point(38, 41), Point(22, 38)],
+    [Point(9, 49), Point(12, 49), Point(11, 52)],
+  ])
+  wall = Shape("wall", [[Point(70, 1), Point(99, 1), Point(99, 3), Point(70, 3)]])
+  path = Segment("path", Point(31, -20), Point(31, 9))
+
+  rounded = snapround.round_shapes([lot, wall], [path], 10)
+  for shape in rounded.shapes {
+    for polygon in shape.polygons {
+      Console.print("{shape.label}: {show(polygon.outer)}")
+      for hole in polygon.holes { Console.print("  hole: {show(hole)}") }
+    }
+
+    for edge in shape.leftovers { Console.print("{shape.label} left {show([edge.from, edge.to])}") }
+
+    for at in shape.collapsed_rings { Console.print("{shape.label} lost ring {at}") }
+  }
+
+  for shape in rounded.collapsed { Console.print("{shape.label} collapsed") }
+}
+```
+```text
+lot: (0, 0) (30, 0) (60, 0) (60, 60) (0, 60)
+  hole: (20, 20) (20, 40) (40, 40) (40, 20)
+lot lost ring 2
+wall left (70, 0) (100, 0)
+wall lost ring 0
+wall collapsed
+```
+
+A shape is a label and a list of rings. A ring has a side from each point to the next, and from the last to the first. If it has two or more points and the last repeats the first, that one is dropped. Rings may run either way, come in any order, touch and cross. A point is inside a shape if a ray from it crosses that shape's sides an odd number of times. Shapes may overlap, and are never merged.
+
+| Field | What it holds |
+|-|-|
+| `lines` | What `round` gives for the loose segments followed by every side, in order of shape, ring and side. A side has its shape's label. |
+| `shapes` | For each shape, its `label` and the three lists below. |
+| `collapsed` | The `index` and `label` of each shape that has no polygon. |
+
+| A shape's field | What it holds |
+|-|-|
+| `polygons` | Each has an `outer` ring and its `holes`. The rings use, once each, just the edges that the shape's sides run along an odd number of times. They keep every vertex, even where they run straight on. |
+| `leftovers` | The edges that its sides run along twice, four times and so on, as where a neck has closed. They're sorted, and `from` is the lesser end and `to` the other. |
+| `collapsed_rings` | The positions of the rings whose own sides run along no edge an odd number of times. |
+
+The polygons are valid, and those of one shape never overlap:
+- A ring has at least three vertices and repeats none, not even to close. Rings touch only at vertices.
+- A polygon's inside is all one piece. So pieces that meet only at points are separate polygons, and so is an island in a hole.
+- With y upward, outer rings run counterclockwise and holes clockwise. A ring starts at its least vertex, by x and then y. Holes are sorted vertex by vertex, and so are polygons, by their outer rings.
+
+A point more than half a square's diagonal from all of a shape's sides is in its polygons exactly when it was inside the shape. Shapes that didn't overlap still don't, and no gap opens along a border that they shared, so long as they're rounded in the same call.
+
+The call fails with a `ShapeProblem`, which is the first of these that applies: `:bad_spacing(spacing)`, `:segment_out_of_range(index)` for a loose segment, and `:shape_out_of_range(index)` for a shape with a point that would round outside an Int.
+
 ## What's proved
 These are claims of `round`, and hold for every drawing.
 - Every vertex lies exactly on the grid.
@@ -59,6 +123,16 @@ These are claims of `round`, and hold for every drawing.
 
 proved.stet has a law about two calls. Reordering, turning, relabeling or repeating the segments doesn't change whether the call succeeds, or any segment's path, except that a turned segment's is reversed.
 
+These are claims of `round_shapes`, and hold for every map.
+- Its `lines` are exactly what `round` gives for the loose segments and the sides, so all of the above holds for them.
+- Each shape comes back in order, with its label. Its rings use, once each, just the edges that its sides run along an odd number of times. Those are edges of `lines`, so rings touch only at vertices.
+- A ring has at least three vertices, repeats none and starts at its least. Holes and polygons are in order of their rings' first two vertices, which no two share.
+- The leftovers, the collapsed rings and the collapsed shapes are just those described above, each once and in order.
+- The call fails only in its three cases, and always does then, with the first that applies and the first index.
+- The call ends, and no sum or index overflows.
+
+Which way a ring runs, and which polygon it belongs to, are only tested.
+
 src/proofs/ has the arguments, and planarity.stet there explains why edges can't cross.
 
 The proofs stop at these points:
@@ -66,14 +140,17 @@ The proofs stop at these points:
 - "Every point" means every point that's a fraction of the way along a segment or an edge. That includes each crossing and each end of an overlap.
 - An edge may still pass very close to a vertex, and rounding a result again may change it.
 
-No rule is left to a check at run time. The code's few `panic` calls are proved to be unreachable. The depth of its recursion isn't proved, so a program that says `must not panic` can't be released if it calls `round`.
+In `round`, no rule is left to a check at run time, and the few `panic` calls are proved to be unreachable. Those that `round_shapes` adds aren't. They check on every call that borders close up, and that each piece has an outer ring, so only a bug could reach one. The depth of the recursion isn't proved, so a program that says `must not panic` can't be released if it calls either function.
 
 ## What's only tested
+- That outer rings run counterclockwise and holes clockwise, that each hole is in the right polygon, that a polygon is one piece, and that a shape's polygons don't overlap.
+- That points far from a shape's sides stay inside or outside it, and that shapes gain no overlaps or gaps. tests/shape_rules.tests checks these rules and those in the line above.
+- That `round_shapes` never panics.
 - The wording of the failures' messages.
-- Speed. test/large.sh rounds the drawings in the table below at full size, and fails if they take five minutes. test/parallels.stet checks that lines which lie side by side stay fast at many slopes and lengths. Memory was only measured by hand.
+- Speed. test/large.sh rounds the drawings in the first table below at full size, and fails if they take five minutes. test/large_shapes.sh fails if a map in the second takes over three times as long as its sides alone. test/parallels.stet checks that lines which lie side by side stay fast at many slopes and lengths. Memory was only measured by hand.
 - That there's enough stack. The trees recurse, and a test builds one about as deep as an Int's width allows.
 
-The tests also compare the whole result with a slow model in exact fractions.
+The tests also compare the whole result of each call with a slow model in exact fractions.
 
 ## Speed
 For most drawings, the time grows with the number of segments, the pairs that cross and the steps in the paths. bench/main.stet measured these on one core:
@@ -91,3 +168,11 @@ The whole run peaks at 1.2 GB. Some drawings cost more than their results sugges
 - Long, crowded lines that aren't parallel can be slow even if none cross. 200,000 spokes that start and end at uneven distances from their hub take 25 s. At worst, each segment is compared with every other, and with every hot square.
 - Each edge has its own copy of its segments' labels. 500,000 edges with labels of 2,000 bytes take 1 GB, so keep labels short, and look up anything longer by `index`.
 - Crossings of segments that span more than 2^40 units use big integers, which are slower.
+
+Making polygons adds little to that. bench/shapes.stet measured these:
+
+| Map | `round_shapes` | `round`, on its sides |
+|-|-:|-:|
+| 250,000 small lots | 6.7 s | 6.2 s |
+| One shape with 100,000 holes | 2.1 s | 1.7 s |
+| One shape of 100,000 islands, each with a hole | 4.1 s | 3.8 s |

@@ -1,4 +1,4 @@
-// Rounding shapes as the ticket words it, slowly. It calls none of the package's code, and has no
+// Rounding shapes as README.md words it, slowly. It calls none of the package's code, and has no
 // sweep: it casts a ray from each edge, traces borders by their angles, and tries each hole in each
 // outer ring.
 
