@@ -27,7 +27,7 @@ pub data RoundedShapes {
 pub data RoundedShape {
   label: Text,
   // Sorted by their outer rings. Their rings use, once each, just the edges that the shape's sides
-  // run along an odd number of times.
+  // run along an odd number of times. A lean ring joins those of a straight run into one side.
   polygons: List<Polygon>,
   // The edges that the shape's sides run along twice, four times and so on, sorted.
   leftovers: List<Leftover>,
@@ -110,6 +110,16 @@ pub fn round_shapes(shapes: [Shape], segments: [Segment], spacing: Int) -> Round
 
   rounded = rebuild_all(shapes, lines.paths[segments.size..])
   RoundedShapes { lines, collapsed: collapsed_shapes(rounded), shapes: rounded }
+}
+
+// Like `round_shapes`, but the polygons lose the vertices where their rings run exactly straight
+// on, except where two of a shape's rings touch. They're sorted by the vertices that remain.
+pub fn round_shapes_lean(shapes: [Shape], segments: [Segment], spacing: Int) -> RoundedShapes
+    fails ShapeProblem {
+  var rounded = round_shapes(shapes, segments, spacing)
+  for edit shape in rounded.shapes { shape.polygons = lean.of(shape.polygons) }
+
+  rounded
 }
 
 fn rebuild_all(shapes: [Shape], paths: [List<Point>]) -> List<RoundedShape> {

@@ -14,6 +14,7 @@ part shapes, src/proofs/edges
 import ./src/geometry { Fraction, Line, are_crossing }
 import ./src/grid { Grid, Spacing }
 import ./src/hot
+import ./src/lean
 import ./src/parity
 import ./src/polygons
 import ./src/proofs/contact

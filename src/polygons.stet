@@ -52,7 +52,7 @@ fn polygon_of(border: [Line]) -> Polygon {
 }
 
 // No two rings share a side, so this sorts them just as comparing all their vertices would.
-fn first_side(ring: [Point]) -> (Point, Point) {
+pub fn first_side(ring: [Point]) -> (Point, Point) {
   [first, second, ..] = ring else panic("a ring has three vertices")
   (first, second)
 }

@@ -9,12 +9,12 @@ import ./drawings { points, shape }
 const highest = Int.max_value()
 const lowest = Int.min_value()
 
-fn polygon(outer: [(Int, Int)], holes: [List<(Int, Int)>] = []) -> Polygon {
+pub fn polygon(outer: [(Int, Int)], holes: [List<(Int, Int)>] = []) -> Polygon {
   Polygon { outer: points(outer), holes: holes.map(hole => points(hole)) }
 }
 
 // A shape that has lost nothing.
-fn intact(label: Str, polygons: [Polygon]) -> RoundedShape {
+pub fn intact(label: Str, polygons: [Polygon]) -> RoundedShape {
   RoundedShape { label, polygons, leftovers: [], collapsed_rings: [] }
 }
 
@@ -23,7 +23,7 @@ fn expect_polygons(rings: [List<(Int, Int)>], polygons: [Polygon], spacing: Int 
   expect rounded.shapes == [intact("area", polygons)] and rounded.collapsed.is_empty()
 }
 
-fn leftover(x1: Int, y1: Int, x2: Int, y2: Int) -> Leftover {
+pub fn leftover(x1: Int, y1: Int, x2: Int, y2: Int) -> Leftover {
   Leftover { from: Point(x1, y1), to: Point(x2, y2) }
 }
 
@@ -127,7 +127,7 @@ test "shapes that vanish" {
   ]
 }
 
-fn square(a: Int, b: Int) -> List<(Int, Int)> { [(a, a), (b, a), (b, b), (a, b)] }
+pub fn square(a: Int, b: Int) -> List<(Int, Int)> { [(a, a), (b, a), (b, b), (a, b)] }
 
 test "an island with a pond, in a lake" {
   expect_polygons(

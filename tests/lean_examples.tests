@@ -1,0 +1,140 @@
+// Lean polygons that are small enough to work out by hand.
+
+import snapround {
+  CollapsedShape, Point, Polygon, RoundedShape, Segment, round_shapes, round_shapes_lean,
+}
+import ./drawings { points, shape }
+import ./shape_examples { intact, leftover, polygon, square }
+
+const highest = Int.max_value()
+const lowest = Int.min_value()
+
+fn expect_lean(rings: [List<(Int, Int)>], polygons: [Polygon], spacing: Int = 10) {
+  rounded = round_shapes_lean([shape("area", rings)], [], spacing)
+  expect rounded.shapes == [intact("area", polygons)] and rounded.collapsed.is_empty()
+}
+
+fn full_polygons(rings: [List<(Int, Int)>]) -> List<Polygon> {
+  round_shapes([shape("area", rings)], [], 10).shapes[0].polygons
+}
+
+test "a traced lot with a yard" {
+  rings: List<List<(Int, Int)>> = [
+    [(19, -3), (42, 1), (58, -2), (61, 21), (59, 40), (31, 38), (-2, 41), (2, 18), (1, 2)],
+    [(21, 9), (29, 11), (41, 10), (39, 31), (18, 29)],
+  ]
+
+  expect_lean(rings, [
+    polygon([(0, 0), (60, 0), (60, 40), (0, 40)], [[(20, 10), (20, 30), (40, 30), (40, 10)]]),
+  ])
+
+  full = full_polygons(rings)[0]
+  expect full.outer.size == 9 and full.holes[0].size == 5
+}
+
+test "a slope and a slight bend" {
+  expect_lean(
+    [[(0, 0), (21, 9), (39, 22), (60, 30), (60, 70), (30, 60), (0, 40)]],
+    [polygon([(0, 0), (60, 30), (60, 70), (30, 60), (0, 40)])],
+  )
+}
+
+test "neighbors lose the vertices on their border, and the lines don't" {
+  west = shape("west", [[(0, 0), (41, 1), (39, 19), (42, 41), (40, 60), (0, 60)]])
+  east = shape("east", [[(41, 1), (80, 0), (80, 60), (40, 60), (42, 41), (39, 19)]])
+  rounded = round_shapes_lean([west, east], [], 10)
+  expect rounded.shapes == [
+    intact("west", [polygon([(0, 0), (40, 0), (40, 60), (0, 60)])]),
+    intact("east", [polygon([(40, 0), (80, 0), (80, 60), (40, 60)])]),
+  ]
+
+  expect rounded.collapsed.is_empty()
+  expect rounded.lines.edges.count(edge => edge.from.x == 40 and edge.to.x == 40) == 3
+}
+
+test "a road leaves no vertex on a lot" {
+  road = Segment("road", Point(-20, 18), Point(60, 18))
+  rounded = round_shapes_lean([shape("lot", [square(0, 40)])], [road], 10)
+  expect rounded.shapes == [intact("lot", [polygon(square(0, 40))])]
+  expect rounded.collapsed.is_empty()
+  expect rounded.lines.paths[0] == points([(-20, 20), (0, 20), (40, 20), (60, 20)])
+}
+
+test "polygons are sorted by the vertices that remain" {
+  rings: List<List<(Int, Int)>> = [
+    [(0, 0), (20, 0), (60, 0), (60, 40)],
+    [(0, 0), (30, 50), (0, 50)],
+  ]
+
+  expect_lean(rings, [polygon(rings[1]), polygon([(0, 0), (60, 0), (60, 40)])])
+  expect full_polygons(rings) == [polygon(rings[0]), polygon(rings[1])]
+}
+
+test "holes are sorted by the vertices that remain" {
+  holes: List<List<(Int, Int)>> = [
+    [(0, 0), (20, 10), (80, 40), (80, 0)],
+    [(0, 0), (30, 80), (60, 80)],
+  ]
+
+  rings = holes + [square(-10, 90)]
+  expect_lean(rings, [polygon(square(-10, 90), [holes[1], [(0, 0), (80, 40), (80, 0)]])])
+  expect full_polygons(rings) == [polygon(square(-10, 90), holes)]
+}
+
+test "a wall vanishes, and its leftovers aren't joined" {
+  wall = shape("wall", [[(0, 1), (20, 1), (50, 1), (50, 3), (0, 3)]])
+  rounded = round_shapes_lean([wall], [], 10)
+  leftovers = [leftover(0, 0, 20, 0), leftover(20, 0, 50, 0)]
+  expect rounded.shapes == [RoundedShape { ..intact("wall", []), leftovers, collapsed_rings: [0] }]
+  expect rounded.collapsed == [CollapsedShape { index: 0, label: "wall" }]
+}
+
+test "straight is exact at the limits of an Int" {
+  low = (lowest, lowest)
+  high = (highest, highest)
+  corner = (lowest, highest)
+  expect_lean([[low, (0, 0), high, corner]], [polygon([low, high, corner])], spacing: 1)
+
+  bent = [low, (0, 0), (highest, highest - 1), corner]
+  expect_lean([bent], [polygon(bent)], spacing: 1)
+
+  far = shape("far", [[low, (0, 0), high, corner]])
+  expect round_shapes_lean([far], [], 10) fails :shape_out_of_range(0)
+  expect round_shapes_lean([far], [], 0) fails :bad_spacing(0)
+}
+
+test "an outer ring keeps the vertex where a hole touches it" {
+  expect_lean(
+    [[(0, 0), (30, 0), (60, 0), (60, 40), (32, 40), (40, 20), (20, 20), (28, 40), (0, 40)]],
+    [polygon([(0, 0), (60, 0), (60, 40), (30, 40), (0, 40)], [[(20, 20), (30, 40), (40, 20)]])],
+  )
+}
+
+test "a hole keeps the vertex where another hole or an island touches it" {
+  lake: List<(Int, Int)> = [(10, 10), (10, 50), (50, 50), (50, 30), (50, 10)]
+  pond: List<(Int, Int)> = [(50, 30), (70, 40), (70, 20)]
+  island: List<(Int, Int)> = [(30, 20), (50, 30), (30, 40)]
+  expect_lean([square(0, 80), square(10, 50), pond], [polygon(square(0, 80), [lake, pond])])
+  expect_lean(
+    [square(0, 80), square(10, 50), island],
+    [polygon(square(0, 80), [lake]), polygon(island)],
+  )
+}
+
+test "a polygon keeps the vertex where another touches it, but only one of its own shape" {
+  tip: List<(Int, Int)> = [(40, 20), (60, 10), (60, 30)]
+  expect_lean(
+    [square(0, 40), tip],
+    [polygon([(0, 0), (40, 0), (40, 20), (40, 40), (0, 40)]), polygon(tip)],
+  )
+
+  expect round_shapes_lean([shape("lot", [square(0, 40)]), shape("tip", [tip])], [], 10).shapes
+    == [intact("lot", [polygon(square(0, 40))]), intact("tip", [polygon(tip)])]
+}
+
+test "a ring loses the vertex where a leftover meets it" {
+  spiked = shape("spiked", [[(0, 0), (40, 0), (40, 19), (70, 20), (40, 21), (40, 40), (0, 40)]])
+  lot = intact("spiked", [polygon(square(0, 40))])
+  expect round_shapes_lean([spiked], [], 10).shapes
+    == [RoundedShape { ..lot, leftovers: [leftover(40, 20, 70, 20)] }]
+}
