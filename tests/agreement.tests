@@ -1,6 +1,6 @@
 // The package gives the model's results and failures.
 
-import snapround { Segment, Shape }
+import snapround { Point, Segment, Shape }
 import ./drawings { Fine }
 import ./model
 import ./shape_model
@@ -51,11 +51,14 @@ test "drawings that fill several levels of the tree" {
 fn expect_shapes_agree(shapes: [Shape], loose: [Segment], spacing: Int) {
   if model.first_out_of_range(loose, spacing) is some(index) {
     expect snapround.round_shapes(shapes, loose, spacing) fails :segment_out_of_range(index)
+    expect snapround.round_shapes_lean(shapes, loose, spacing) fails :segment_out_of_range(index)
   } else if shape_model.first_out_of_range(shapes, spacing) is some(index) {
     expect snapround.round_shapes(shapes, loose, spacing) fails :shape_out_of_range(index)
+    expect snapround.round_shapes_lean(shapes, loose, spacing) fails :shape_out_of_range(index)
   } else {
-    expect snapround.round_shapes(shapes, loose, spacing)
-      == shape_model.round(shapes, loose, spacing)
+    expected = shape_model.round(shapes, loose, spacing)
+    expect snapround.round_shapes(shapes, loose, spacing) == expected
+    expect snapround.round_shapes_lean(shapes, loose, spacing) == expected.map(shape_model.lean)
   }
 }
 
@@ -80,4 +83,11 @@ test "shapes of every magnitude, on a fine grid and a coarse one" {
   bits = each(3..=62)
   spacing = each(1, (1 << (bits - 2)) - 1)
   expect_shapes_agree(drawings.scribbles(bits, (1 << bits) - 1), [], spacing)
+}
+
+test "straight runs and bends of one unit, at every magnitude" {
+  (bits, bend) = (each(3..=63), each(-1, 0, 1))
+  (run, rise) = ((1 << (bits - 1)) - 1, (1 << (bits - 2)) + 1)
+  slope = List.filled_by(5, at => Point((at - 2) * run, (at - 2) * rise + bend * Int(at == 1)))
+  expect_shapes_agree([Shape("wedge", [slope + [Point(-2 * run, 2 * rise)]])], [], 1)
 }

@@ -57,6 +57,38 @@ pub fn round(shapes: [Shape], loose: [Segment], spacing: Int) -> RoundedShapes? 
   RoundedShapes { lines, shapes: rounded, collapsed }
 }
 
+// The same result with lean polygons.
+pub fn lean(full: RoundedShapes) -> RoundedShapes {
+  shapes = full.shapes.map(shape => {
+    rings = rings_of(shape)
+    polygons = shape.polygons.map(polygon => {
+      holes = polygon.holes.map(hole => lean_ring(hole, rings)).sorted_by(spelled)
+      Polygon { outer: lean_ring(polygon.outer, rings), holes }
+    })
+
+    RoundedShape { ..shape, polygons: polygons.sorted_by(polygon => spelled(polygon.outer)) }
+  })
+
+  RoundedShapes { ..full, shapes }
+}
+
+pub fn rings_of(shape: RoundedShape) -> List<List<Point>> {
+  shape.polygons.flat_map(polygon => polygon.holes + [polygon.outer])
+}
+
+// Takes out one vertex at a time, while any lies between its neighbors and is on no other ring.
+fn lean_ring(ring: [Point], rings: [List<Point>]) -> List<Point> {
+  for at, vertex in ring {
+    rest = ring[at + 1..] + ring[..at]
+    shortcut = Side { from: rest[rest.size - 1], to: rest[0] }
+    if shortcut.holds(vertex) and rings.count(other => other.has(vertex)) == 1 {
+      return lean_ring(rest, rings)
+    }
+  }
+
+  from_least(ring)
+}
+
 fn with_parity(runs: [Side], parity: Int) -> List<Side> {
   edges = Set.of(runs).keys().filter(edge => runs.count(run => run == edge) % 2 == parity)
   edges.sorted_by(edge => spelled([edge.from, edge.to]))
@@ -146,6 +178,12 @@ pub fn encloses(all: [Side], point: Vector) -> Bool {
   })
 
   crossed % 2 == 1
+}
+
+pub fn Side.holds(self, point: Point) -> Bool {
+  min(@from.x, @to.x) <= point.x <= max(@from.x, @to.x)
+    and min(@from.y, @to.y) <= point.y <= max(@from.y, @to.y)
+    and turn(self, Side { from: @from, to: point }) == 0
 }
 
 pub fn Side.middle(self) -> Vector { stroke(@from, @to).at(whole(1).half()) }

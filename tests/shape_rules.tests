@@ -9,12 +9,12 @@ import ./rules { is_close }
 import ./shape_model { Side, double_area, encloses, given_sides, sides, spelled }
 
 // A point in each region that the edges enclose, since `encloses` looks just below an edge.
-fn probes(rounded: RoundedShapes) -> List<Vector> {
+pub fn probes(rounded: RoundedShapes) -> List<Vector> {
   rounded.lines.edges.map(edge => Side { from: edge.from, to: edge.to }.middle())
 }
 
 // How many of the shape's polygons hold the point.
-fn depth(shape: RoundedShape, point: Vector) -> Int {
+pub fn depth(shape: RoundedShape, point: Vector) -> Int {
   shape.polygons.count(polygon => {
     holes = polygon.holes.count(hole => encloses(sides(hole), point))
     is_in_outer = encloses(sides(polygon.outer), point)
@@ -47,7 +47,7 @@ fn expect_valid(rounded: RoundedShapes) {
 }
 
 // The inside is cut in two if a ring touches twice a group of rings that touch each other.
-fn is_one_piece(polygon: Polygon) -> Bool {
+pub fn is_one_piece(polygon: Polygon) -> Bool {
   var groups: List<List<Point>> = [polygon.outer]
   for hole in polygon.holes {
     if groups.any(group => hole.count(point => group.has(point)) > 1) { return false }
