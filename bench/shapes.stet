@@ -1,11 +1,15 @@
 // Times large maps of shapes against rounding their sides alone, and exits with 1 if one takes over
 // three times as long. The first three maps have fixed sizes, and its argument is that of the rest.
+//
+// With the argument `lean`, it times lean polygons against full ones instead, and exits with 1 if
+// they take over half as long again.
 
 import random
-import snapround { Point, Segment, Shape }
+import snapround { Point, RoundedShapes, Segment, Shape }
 
 const spacing = 10
 const most_times_slower = 3
+const most_lean_percent = 150
 
 // One slow run may be the machine's fault.
 const tries = 3
@@ -40,6 +44,23 @@ fn holes(count: Size, columns: Int) -> List<Shape> {
 
 fn islands(count: Size, columns: Int) -> List<Shape> {
   [Shape("islands", List.filled_by(2 * count, at => in_cell(at / 2, columns, 12 + at % 2 * 21)))]
+}
+
+// Lots with 20 points on each side, which wobble by less than half a square.
+fn traced(count: Size, columns: Int) -> List<Shape> {
+  var rng = random.new(1)
+  List.filled_by(count, index => {
+    corners = rectangle(index % columns * 500, index / columns * 500, 400, 400)
+    ring = List.filled_by(80, at => {
+      (from, to) = (corners[at / 20], corners[(at / 20 + 1) % 4])
+      Point(
+        from.x + (to.x - from.x) * (at % 20) / 20 + rng.between(-4, 4),
+        from.y + (to.y - from.y) * (at % 20) / 20 + rng.between(-4, 4),
+      )
+    })
+
+    Shape("lot", [ring])
+  })
 }
 
 // Each island is in the hole of the one before.
@@ -99,9 +120,46 @@ fn is_fast(name: Str, shapes: [Shape]) -> Bool {
   false
 }
 
+fn vertex_count(rounded: RoundedShapes) -> Int {
+  rounded.shapes.sum(shape => {
+    shape.polygons.sum(polygon => polygon.outer.size + polygon.holes.sum(hole => hole.size))
+  })
+}
+
+fn is_fast_when_lean(name: Str, shapes: [Shape]) -> Bool {
+  for _ in 0..tries {
+    start = Clock.monotonic()
+    full = snapround.round_shapes(shapes, [], spacing)
+    middle = Clock.monotonic()
+    lean = snapround.round_shapes_lean(shapes, [], spacing)
+    (full_time, lean_time) = (middle - start, Clock.monotonic() - middle)
+    if lean.lines != full.lines { panic("the lines should be the same") }
+
+    times = "{lean_time.ms()} ms against {full_time.ms()} ms"
+    Console.print("{name}: {vertex_count(lean)} of {vertex_count(full)} vertices, {times}")
+    if lean_time * 100 <= full_time * most_lean_percent { return true }
+  }
+
+  false
+}
+
+fn time_lean() -> u8 {
+  results = [
+    is_fast_when_lean("traced lots", traced(5_000, 70)),
+    is_fast_when_lean("lots", lots(500)),
+    is_fast_when_lean("holes", holes(100_000, 316)),
+    is_fast_when_lean("islands", islands(100_000, 316)),
+    is_fast_when_lean("petals", petals(100_000)),
+  ]
+
+  if results.has(false) { 1 } else { 0 }
+}
+
 fn main() -> u8 {
+  if Env.args() is [mode] and mode == "lean" { return time_lean() }
+
   count = Size.of(Env.args().first()?.to_int() else -1) else {
-    Log.line("usage: shapes COUNT")
+    Log.line("usage: shapes COUNT | lean")
     return 2
   }
 
