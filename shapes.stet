@@ -116,6 +116,13 @@ pub fn round_shapes(shapes: [Shape], segments: [Segment], spacing: Int) -> Round
 // on, except where two of a shape's rings touch. They're sorted by the vertices that remain.
 pub fn round_shapes_lean(shapes: [Shape], segments: [Segment], spacing: Int) -> RoundedShapes
     fails ShapeProblem {
+  claim terminates
+  claim if round_shapes(shapes, segments, spacing) fails problem { fails own and own == problem }
+  claim if round_shapes(shapes, segments, spacing) succeeds { succeeds }
+  claim if succeeds {
+    round_shapes(shapes, segments, spacing) returns full and is_lean_result(result, full)
+  }
+
   var rounded = round_shapes(shapes, segments, spacing)
   for edit shape in rounded.shapes { shape.polygons = lean.of(shape.polygons) }
 
@@ -344,6 +351,20 @@ spec fn are_collapsed_shapes_of(shapes: [RoundedShape], reports: [CollapsedShape
     and every i in 0..reports.size {
       every j in 0..i { reports[j].index < reports[i].index }
     }
+}
+
+spec fn is_lean_result(rounded: RoundedShapes, full: RoundedShapes) -> Bool {
+  rounded.lines == full.lines
+    and rounded.collapsed == full.collapsed
+    and rounded.shapes.size == full.shapes.size
+    and every at, shape in rounded.shapes { is_lean_shape(shape, full.shapes[at]) }
+}
+
+spec fn is_lean_shape(shape: RoundedShape, full: RoundedShape) -> Bool {
+  shape.label == full.label
+    and shape.leftovers == full.leftovers
+    and shape.collapsed_rings == full.collapsed_rings
+    and lean.are_lean_forms(shape.polygons, full.polygons)
 }
 
 proof fn sides_add_up(label: Str, rings: [List<Point>]) {

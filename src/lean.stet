@@ -4,20 +4,35 @@
 // it one ring's corner would lie partway along the other's side.
 
 import ./geometry { Line, Point }
-import ./polygons { Polygon, first_side }
+import ./polygons { Polygon, are_in_order, first_side }
 
 // Returns the lean form of all of one shape's polygons, sorted by the vertices that remain.
 pub fn of(full: [Polygon]) -> List<Polygon> {
+  claim are_lean_forms(result, full)
+
   touches = touches_of(full)
   var lean = full.map(polygon => lean_polygon(polygon, touches))
+  spec all = vertices_of(full)
+  spec unsorted = lean
+  prove every at, source in full { is_lean_form(lean[at], source, all) }
+
   lean.sort_by(polygon => first_side(polygon.outer))
+  prove every one in lean { unsorted.has(one) }
+  prove every one in unsorted { lean.has(one) }
+  prove every at in 1..lean.size { are_in_order(lean[at - 1].outer, lean[at].outer) }
   lean
 }
 
 // A ring repeats no vertex, so one that's seen again is on another ring.
 fn touches_of(full: [Polygon]) -> Set<Point> {
+  claim are_touches(result, vertices_of(full))
+
+  vertices = full.flat_map(polygon => polygon.outer + polygon.holes.flat_map(hole => hole))
   var seen = Set<Point>(), touches = Set<Point>()
-  for vertex in full.flat_map(polygon => polygon.outer + polygon.holes.flat_map(hole => hole)) {
+  for at, vertex in vertices {
+    invariant every point: Point { seen.has(point) == (vertices[..at].count_of(point) >= 1) }
+    invariant are_touches(touches, vertices[..at])
+
     if not seen.add(vertex) { touches.add(vertex) }
   }
 
@@ -25,6 +40,10 @@ fn touches_of(full: [Polygon]) -> Set<Point> {
 }
 
 fn lean_polygon(polygon: Polygon, touches: Set<Point>) -> Polygon {
+  claim every all: [Point] {
+    if are_touches(touches, all) { is_lean_form(result, polygon, all) }
+  }
+
   var holes = polygon.holes.map(hole => lean_ring(hole, touches))
   holes.sort_by(hole => first_side(hole))
   Polygon { outer: lean_ring(polygon.outer, touches), holes }
@@ -32,8 +51,16 @@ fn lean_polygon(polygon: Polygon, touches: Set<Point>) -> Polygon {
 
 // The least vertex is never between its neighbors, so the ring still starts there.
 fn lean_ring(ring: [Point], touches: Set<Point>) -> List<Point> {
+  claim every all: [Point] {
+    if are_touches(touches, all) { result == lean_form(ring, all) }
+  }
+
   var kept = List<Point>()
   for at, vertex in ring {
+    invariant every all: [Point] {
+      if are_touches(touches, all) { kept == kept_of(ring, at, all) }
+    }
+
     before = ring[if at > 0 { at - 1 } else { ring.size - 1 }]
     after = ring[if at + 1 < ring.size { at + 1 } else { 0 }]
     if not runs_straight(before, vertex, after) or touches.has(vertex) { kept.push(vertex) }
@@ -43,6 +70,71 @@ fn lean_ring(ring: [Point], touches: Set<Point>) -> List<Point> {
 }
 
 fn runs_straight(before: Point, vertex: Point, after: Point) -> Bool {
+  claim result == is_partway(before, vertex, after)
+
   (before < vertex < after or after < vertex < before)
     and Line { from: before, to: after }.side_of(vertex) == 0
+}
+
+// Claims are written in the terms below. `all` has the vertices of all of a shape's rings.
+
+pub spec fn are_lean_forms(lean: [Polygon], full: [Polygon]) -> Bool {
+  all = vertices_of(full)
+  lean.size == full.size
+    and (every one in lean {
+      any source in full { is_lean_form(one, source, all) }
+    })
+    and (every source in full {
+      any one in lean { is_lean_form(one, source, all) }
+    })
+    and every at in 1..lean.size { are_in_order(lean[at - 1].outer, lean[at].outer) }
+}
+
+spec fn is_lean_form(lean: Polygon, full: Polygon, all: [Point]) -> Bool {
+  opaque
+
+  lean.outer == lean_form(full.outer, all)
+    and lean.holes.size == full.holes.size
+    and (every hole in lean.holes {
+      any source in full.holes { hole == lean_form(source, all) }
+    })
+    and (every source in full.holes {
+      any hole in lean.holes { hole == lean_form(source, all) }
+    })
+    and every at in 1..lean.holes.size { are_in_order(lean.holes[at - 1], lean.holes[at]) }
+}
+
+spec fn lean_form(ring: [Point], all: [Point]) -> [Point] { kept_of(ring, ring.size, all) }
+
+// Those of the ring's first `count` vertices that stay.
+spec fn kept_of(ring: [Point], count: Int, all: [Point]) -> [Point] {
+  if not 0 < count <= ring.size { return [] }
+  at = count - 1
+  stays = not is_straight_at(ring, at) or all.count_of(ring[at]) >= 2
+  if stays { kept_of(ring, at, all) + [ring[at]] } else { kept_of(ring, at, all) }
+}
+
+spec fn is_straight_at(ring: [Point], at: Int) -> Bool {
+  last = ring.size - 1
+  0 <= at <= last
+    and is_partway(
+      ring[if at == 0 { last } else { at - 1 }],
+      ring[at],
+      ring[if at == last { 0 } else { at + 1 }],
+    )
+}
+
+// Whether `point` is on the line from `from` to `to`, and is neither end.
+spec fn is_partway(from: Point, point: Point, to: Point) -> Bool {
+  Line { from, to }.turn_to(point) == 0
+    and ((from.is_before(point) and point.is_before(to))
+      or (to.is_before(point) and point.is_before(from)))
+}
+
+spec fn vertices_of(polygons: [Polygon]) -> [Point] {
+  polygons.flat_map(polygon => polygon.outer + polygon.holes.flat_map(hole => hole))
+}
+
+spec fn are_touches(touches: Set<Point>, all: [Point]) -> Bool {
+  every point: Point { touches.has(point) == (all.count_of(point) >= 2) }
 }

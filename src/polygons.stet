@@ -81,7 +81,7 @@ spec fn Polygon.is_tidy(self) -> Bool {
     and every at in 1..@holes.size { are_in_order(@holes[at - 1], @holes[at]) }
 }
 
-spec fn are_in_order(a: [Point], b: [Point]) -> Bool {
+pub spec fn are_in_order(a: [Point], b: [Point]) -> Bool {
   if a.size < 2 or b.size < 2 { return true }
   a[0].is_before(b[0]) or (a[0] == b[0] and not b[1].is_before(a[1]))
 }
