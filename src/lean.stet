@@ -3,18 +3,24 @@
 // A vertex stays if two of the rings touch there. Valid rings touch only at vertices, and without
 // it one ring's corner would lie partway along the other's side.
 
-import ./geometry { Line, Point }
+part proofs/lean
+
+import ./geometry { Line, Point, Spot }
 import ./polygons { Polygon, are_in_order, first_side }
+import ./rings { is_simple }
 
 // Returns the lean form of all of one shape's polygons, sorted by the vertices that remain.
 pub fn of(full: [Polygon]) -> List<Polygon> {
+  proved require every polygon in full { polygon.is_tidy() }
   claim are_lean_forms(result, full)
 
   touches = touches_of(full)
   var lean = full.map(polygon => lean_polygon(polygon, touches))
   spec all = vertices_of(full)
   spec unsorted = lean
-  prove every at, source in full { is_lean_form(lean[at], source, all) }
+  prove every at, source in full { is_lean_form(lean[at], source, all) } by {
+    polygon_is_unchanged(lean[at], source, all)
+  }
 
   lean.sort_by(polygon => first_side(polygon.outer))
   prove every one in lean { unsorted.has(one) }
@@ -41,7 +47,7 @@ fn touches_of(full: [Polygon]) -> Set<Point> {
 
 fn lean_polygon(polygon: Polygon, touches: Set<Point>) -> Polygon {
   claim every all: [Point] {
-    if are_touches(touches, all) { is_lean_form(result, polygon, all) }
+    if are_touches(touches, all) { has_lean_rings(result, polygon, all) }
   }
 
   var holes = polygon.holes.map(hole => lean_ring(hole, touches))
@@ -93,6 +99,12 @@ pub spec fn are_lean_forms(lean: [Polygon], full: [Polygon]) -> Bool {
 spec fn is_lean_form(lean: Polygon, full: Polygon, all: [Point]) -> Bool {
   opaque
 
+  has_lean_rings(lean, full, all) and lean.is_tidy() and cover_the_same(lean, full)
+}
+
+spec fn has_lean_rings(lean: Polygon, full: Polygon, all: [Point]) -> Bool {
+  opaque
+
   lean.outer == lean_form(full.outer, all)
     and lean.holes.size == full.holes.size
     and (every hole in lean.holes {
@@ -137,4 +149,53 @@ spec fn vertices_of(polygons: [Polygon]) -> [Point] {
 
 spec fn are_touches(touches: Set<Point>, all: [Point]) -> Bool {
   every point: Point { touches.has(point) == (all.count_of(point) >= 2) }
+}
+
+spec fn cover_the_same(a: Polygon, b: Polygon) -> Bool {
+  every spot: Spot {
+    if spot.scale > 0 { covers(a, spot) == covers(b, spot) }
+  }
+}
+
+// Whether the spot is inside the polygon or on its border.
+spec fn covers(polygon: Polygon, spot: Spot) -> Bool {
+  outer = place_of(spot, polygon.outer)
+  outer.is_on
+    or (any hole in polygon.holes { place_of(spot, hole).is_on })
+    or (outer.is_odd and every hole in polygon.holes { not place_of(spot, hole).is_odd })
+}
+
+// Whether a spot is on one of some sides, and whether a ray down from it crosses an odd number.
+spec data Place { is_on: Bool, is_odd: Bool }
+
+spec fn place_of(spot: Spot, ring: [Point]) -> Place {
+  if ring.size == 0 { Place { is_on: false, is_odd: false } } else { walk(ring, ring[0], spot) }
+}
+
+// The spot's place among the sides that go through the vertices, and then on to `end`.
+spec fn walk(vertices: [Point], end: Point, spot: Spot) -> Place {
+  last = vertices.last() else return Place { is_on: false, is_odd: false }
+  earlier = walk(vertices[..vertices.size - 1], last, spot)
+  Place {
+    is_on: earlier.is_on or lies_on(spot, last, end),
+    is_odd: earlier.is_odd != lies_over(spot, last, end),
+  }
+}
+
+spec fn lies_on(spot: Spot, from: Point, to: Point) -> Bool {
+  (a, b) = (offset(from, spot), offset(to, spot))
+  a.x * b.y == a.y * b.x
+    and min(a.x, b.x) <= 0 <= max(a.x, b.x)
+    and min(a.y, b.y) <= 0 <= max(a.y, b.y)
+}
+
+// Whether a ray down from the spot crosses the side, which has its left end and not its right.
+spec fn lies_over(spot: Spot, from: Point, to: Point) -> Bool {
+  (a, b) = (offset(from, spot), offset(to, spot))
+  (a.x <= 0 < b.x and a.x * b.y > a.y * b.x) or (b.x <= 0 < a.x and a.x * b.y < a.y * b.x)
+}
+
+// Where the point is, as seen from the spot.
+spec fn offset(point: Point, spot: Spot) -> Spot {
+  Spot { x: point.x * spot.scale - spot.x, y: point.y * spot.scale - spot.y, scale: spot.scale }
 }

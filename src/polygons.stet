@@ -75,7 +75,7 @@ pub spec fn are_well_formed(polygons: [Polygon]) -> Bool {
     and every at in 1..polygons.size { are_in_order(polygons[at - 1].outer, polygons[at].outer) }
 }
 
-spec fn Polygon.is_tidy(self) -> Bool {
+pub spec fn Polygon.is_tidy(self) -> Bool {
   is_simple(@outer)
     and (every hole in @holes { is_simple(hole) })
     and every at in 1..@holes.size { are_in_order(@holes[at - 1], @holes[at]) }
