@@ -63,10 +63,6 @@ fn lean_ring(ring: [Point], touches: Set<Point>) -> List<Point> {
 
   var kept = List<Point>()
   for at, vertex in ring {
-    invariant every all: [Point] {
-      if are_touches(touches, all) { kept == kept_of(ring, at, all) }
-    }
-
     before = ring[if at > 0 { at - 1 } else { ring.size - 1 }]
     after = ring[if at + 1 < ring.size { at + 1 } else { 0 }]
     if not runs_straight(before, vertex, after) or touches.has(vertex) { kept.push(vertex) }

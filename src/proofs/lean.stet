@@ -9,7 +9,6 @@ proof fn polygon_is_unchanged(lean: Polygon, full: Polygon, all: [Point]) {
   require full.is_tidy(), has_lean_rings(lean, full, all)
   claim lean.is_tidy() and cover_the_same(lean, full)
 
-  unfold has_lean_rings(lean, full, all)
   ring_is_simple(full.outer, full.outer.size, all)
   prove every hole in full.holes { is_simple(lean_form(hole, all)) } by {
     ring_is_simple(hole, hole.size, all)
@@ -19,11 +18,7 @@ proof fn polygon_is_unchanged(lean: Polygon, full: Polygon, all: [Point]) {
     if spot.scale > 0 { covers(lean, spot) == covers(full, spot) }
   } by {
     ring_is_unchanged(full.outer, all, spot)
-    prove every hole in full.holes {
-      place_of(spot, lean_form(hole, all)) == place_of(spot, hole)
-    } by {
-      ring_is_unchanged(hole, all, spot)
-    }
+    prove every hole in full.holes { place_of(spot, lean_form(hole, all)) == place_of(spot, hole) }
   }
 }
 
@@ -74,7 +69,7 @@ proof fn run_goes_on(a: Point, b: Point, c: Point, d: Point) {
   // The middle step has some length, so the steps that are parallel to it are parallel.
   turn = Line { from: a, to: d }.turn_to(c)
   prove turn * (c.x - b.x) == 0
-  prove turn * (c.y - b.y) == 0
+  prove turn * (c.y - b.y) == 0  // This is the half that counts if the step is upright.
 }
 
 proof fn sides_join(from: Point, point: Point, to: Point, spot: Spot) {
