@@ -94,7 +94,7 @@ A shape is a label and a list of rings. A ring has a side from each point to the
 
 | A shape's field | What it holds |
 |-|-|
-| `polygons` | Each has an `outer` ring and its `holes`. The rings use, once each, just the edges that the shape's sides run along an odd number of times. They keep every vertex, even where they run straight on. |
+| `polygons` | Each has an `outer` ring and its `holes`. The rings use, once each, just the edges that the shape's sides run along an odd number of times. They keep every vertex, even where they run straight on, unless you ask for lean polygons. |
 | `leftovers` | The edges that its sides run along twice, four times and so on, as where a neck has closed. They're sorted, and `from` is the lesser end and `to` the other. |
 | `collapsed_rings` | The positions of the rings whose own sides run along no edge an odd number of times. |
 
@@ -106,6 +106,33 @@ The polygons are valid, and those of one shape never overlap:
 A point more than half a square's diagonal from all of a shape's sides is in its polygons exactly when it was inside the shape. Shapes that didn't overlap still don't, and no gap opens along a border that they shared, so long as they're rounded in the same call.
 
 The call fails with a `ShapeProblem`, which is the first of these that applies: `:bad_spacing(spacing)`, `:segment_out_of_range(index)` for a loose segment, and `:shape_out_of_range(index)` for a shape with a point that would round outside an Int.
+
+## Lean polygons
+`round_shapes_lean(shapes, segments, spacing)` is like `round_shapes`, but leaves out the vertices where a ring runs straight on.
+
+```stet
+import local/snapround { Point, Shape }
+
+fn show(ring: [Point]) -> Text { ring.map(point => "({point.x}, {point.y})").join(" ") }
+
+fn main() {
+  lot = Shape("lot", [[Point(0, 0), Point(21, 9), Point(39, 22), Point(60, 30), Point(1, 42)]])
+  full = snapround.round_shapes([lot], [], 10)
+  lean = snapround.round_shapes_lean([lot], [], 10)
+  Console.print("full: {show(full.shapes[0].polygons[0].outer)}")
+  Console.print("lean: {show(lean.shapes[0].polygons[0].outer)}")
+}
+```
+```text
+full: (0, 0) (20, 10) (40, 20) (60, 30) (0, 40)
+lean: (0, 0) (60, 30) (0, 40)
+```
+
+A lean polygon covers exactly the same points as the full one, and is valid in the same ways.
+- Straight means exactly straight on the grid. A bend stays, however slight.
+- A straight vertex stays where another ring of the same shape touches it, as when a hole touches its outer ring, so that rings still touch only at vertices. Other shapes don't count, so a shape's corner may lie partway along its neighbor's side.
+- Holes and polygons are sorted by the vertices that remain, so their order may differ from that of the full ones.
+- The lines, leftovers, collapsed rings, collapsed shapes and failures are just those of `round_shapes`.
 
 ## What's proved
 These are claims of `round`, and hold for every drawing.
@@ -133,21 +160,29 @@ These are claims of `round_shapes`, and hold for every map.
 
 Which way a ring runs, and which polygon it belongs to, are only tested.
 
+These are claims of `round_shapes_lean`, and hold for every map.
+- It fails just when and as `round_shapes` does. Its lines, labels, leftovers, collapsed rings and collapsed shapes are the same, and so is the number of each shape's polygons and of their holes.
+- Each ring is the full ring, in order, without exactly those vertices where it runs straight on and that are on no other ring of its shape.
+- Each polygon covers exactly the same points as the one that it came from, counting those on its border.
+- A ring repeats no vertex and starts at its least. Holes and polygons are in order of their rings' first two vertices.
+- The call ends, and no sum or index overflows.
+
 src/proofs/ has the arguments, and planarity.stet there explains why edges can't cross.
 
 The proofs stop at these points:
 - They assume the claims of Stet's `big`, `random` and std, and that memory and stack don't run out.
-- "Every point" means every point that's a fraction of the way along a segment or an edge. That includes each crossing and each end of an overlap.
+- "Every point" means every point that's a fraction of the way along a segment or an edge. That includes each crossing and each end of an overlap. For what a lean polygon covers, it means every point whose coordinates are fractions.
 - An edge may still pass very close to a vertex, and rounding a result again may change it.
 
-In `round`, no rule is left to a check at run time, and the few `panic` calls are proved to be unreachable. Those that `round_shapes` adds aren't. They check on every call that borders close up, and that each piece has an outer ring, so only a bug could reach one. The depth of the recursion isn't proved, so a program that says `must not panic` can't be released if it calls either function.
+In `round`, no rule is left to a check at run time, and the few `panic` calls are proved to be unreachable. Those that `round_shapes` adds, and `round_shapes_lean` shares, aren't. They check on every call that borders close up, and that each piece has an outer ring, so only a bug could reach one. The depth of the recursion isn't proved, so a program that says `must not panic` can't be released if it calls any of the three.
 
 ## What's only tested
 - That outer rings run counterclockwise and holes clockwise, that each hole is in the right polygon, that a polygon is one piece, and that a shape's polygons don't overlap.
 - That points far from a shape's sides stay inside or outside it, and that shapes gain no overlaps or gaps. tests/shape_rules.tests checks these rules and those in the line above.
-- That `round_shapes` never panics.
+- That lean rings keep three vertices or more, run the same way and touch only at vertices, and that no two share their first two vertices. tests/lean_rules.tests checks that lean polygons are valid.
+- That `round_shapes` and `round_shapes_lean` never panic.
 - The wording of the failures' messages.
-- Speed. test/large.sh rounds the drawings in the first table below at full size, and fails if they take five minutes. test/large_shapes.sh fails if a map in the second takes over three times as long as its sides alone. test/parallels.stet checks that lines which lie side by side stay fast at many slopes and lengths. Memory was only measured by hand.
+- Speed. test/large.sh rounds the drawings in the first table below at full size, and fails if they take five minutes. test/large_shapes.sh fails if a map in the second takes over three times as long as its sides alone. test/large_lean.sh fails if lean polygons take over half as long again as full ones. test/parallels.stet checks that lines which lie side by side stay fast at many slopes and lengths. Memory was only measured by hand.
 - That there's enough stack. The trees recurse, and a test builds one about as deep as an Int's width allows.
 
 The tests also compare the whole result of each call with a slow model in exact fractions.
@@ -176,3 +211,5 @@ Making polygons adds little to that. bench/shapes.stet measured these:
 | 250,000 small lots | 6.7 s | 6.2 s |
 | One shape with 100,000 holes | 2.1 s | 1.7 s |
 | One shape of 100,000 islands, each with a hole | 4.1 s | 3.8 s |
+
+Lean polygons add at most about a tenth to those times. The same goes for 5,000 traced lots, whose 400,000 vertices come down to 20,000.
