@@ -140,30 +140,32 @@ These are claims of `round`, and hold for every drawing.
 - Edges meet only at their ends: a point that's on two edges is an end of both. So no two cross, overlap or join the same points. None runs through a vertex, even a collapsed segment's.
 - Every point of a path, and not just its vertices, is within half a square's diagonal of its segment. Every point of the segment is that close to the path too.
 - A path has the center of each hot square that its segment passes, once, and nothing else. It starts and ends in the squares of the segment's ends.
-- A path is in order of distance along its segment, which has left each vertex's square for good before it enters the next.
+- A path visits those squares in the order that its segment does.
 - A segment is reported as collapsed exactly when both its ends are in one square.
-- The edges are just the steps of the paths. Each lists the segments that take that step and no others, with their labels and directions. An edge's `from` is its lesser end.
+- The edges are just the paths' steps from one vertex to the next. Each lists the segments that take that step and no others, with their labels and directions. An edge's `from` is its lesser end.
 - The edges come in the order that the segments first reach them.
 - No segment is listed twice on an edge, or twice as collapsed. Both lists are in the order of the segments.
-- The call fails only in the two cases above, and always does then. A bad spacing is reported first, with its value. Otherwise the index is that of the first segment that's out of range.
+- The call fails exactly when the spacing is below 1 or a segment is out of range. It reports a bad spacing first, and otherwise the first such segment.
 - The call ends, and doesn't overflow or panic, given enough memory and stack.
 
-proved.stet has a law about two calls. Reordering, turning, relabeling or repeating the segments doesn't change whether the call succeeds, or any segment's path, except that a turned segment's is reversed.
+Reordering, reversing, relabeling or repeating the segments doesn't change whether the call succeeds, or any segment's path, except that a reversed segment's path is reversed too. proved.stet proves that.
 
-These are claims of `round_shapes`, and hold for every map.
-- Its `lines` are exactly what `round` gives for the loose segments and the sides, so all of the above holds for them.
+Less is proved of `round_shapes` and `round_shapes_lean`:
+- They aren't proved never to panic, and their claims say nothing of a call that does. That a shape's edges close up into rings, and that each piece has an outer ring, are checked on every call, which panics if they don't.
+- Which edges a shape's rings use is proved, but not that the polygons are valid or cover the right area. Which way a ring runs, whether it's an outer ring or a hole, and which polygon it belongs to are only tested.
+
+These are claims of `round_shapes`.
+- Its `lines` are exactly what `round` gives for the loose segments and the sides, so the claims of `round` hold for them.
 - Each shape comes back in order, with its label. Its rings use, once each, just the edges that its sides run along an odd number of times. Those are edges of `lines`, so rings touch only at vertices.
 - A ring has at least three vertices, repeats none and starts at its least. Holes and polygons are in order of their rings' first two vertices, which no two share.
 - The leftovers, the collapsed rings and the collapsed shapes are just those described above, each once and in order.
-- The call fails only in its three cases, and always does then, with the first that applies and the first index.
+- The call fails exactly when the spacing is below 1, or a loose segment or a shape is out of range. It reports the first of those that applies, with the first such index.
 - The call ends, and no sum or index overflows.
 
-Which way a ring runs, and which polygon it belongs to, are only tested.
-
-These are claims of `round_shapes_lean`, and hold for every map.
+These are claims of `round_shapes_lean`. "Full" means as `round_shapes` gives it.
 - It fails just when and as `round_shapes` does. Its lines, labels, leftovers, collapsed rings and collapsed shapes are the same, and so is the number of each shape's polygons and of their holes.
-- Each ring is the full ring, in order, without exactly those vertices where it runs straight on and that are on no other ring of its shape.
-- Each polygon covers exactly the same points as the one that it came from, counting those on its border.
+- Each ring is the full ring, in order, without the vertices where it runs straight on. Such a vertex stays only if another ring of its shape touches it, and always does then.
+- Each polygon covers exactly the same points as the full one, counting those on its border.
 - A ring repeats no vertex and starts at its least. Holes and polygons are in order of their rings' first two vertices.
 - The call ends, and no sum or index overflows.
 
@@ -174,7 +176,7 @@ The proofs stop at these points:
 - "Every point" means every point that's a fraction of the way along a segment or an edge. That includes each crossing and each end of an overlap. For what a lean polygon covers, it means every point whose coordinates are fractions.
 - An edge may still pass very close to a vertex, and rounding a result again may change it.
 
-In `round`, no rule is left to a check at run time, and the few `panic` calls are proved to be unreachable. Those that `round_shapes` adds, and `round_shapes_lean` shares, aren't. They check on every call that borders close up, and that each piece has an outer ring, so only a bug could reach one. The depth of the recursion isn't proved, so a program that says `must not panic` can't be released if it calls any of the three.
+The depth of the recursion isn't proved, so a program that says `must not panic` can't be released if it calls any of the three functions.
 
 ## What's only tested
 - That outer rings run counterclockwise and holes clockwise, that each hole is in the right polygon, that a polygon is one piece, and that a shape's polygons don't overlap.
