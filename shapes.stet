@@ -268,7 +268,7 @@ spec fn ring_sides(label: Str, ring: [Point]) -> [Segment] {
 }
 
 spec fn shape_sides(shape: Shape) -> [Segment] {
-  claim result.size == sides_in(shape.rings) by { sides_add_up(shape.label, shape.rings) }
+  claim result.size == sides_in(shape.rings) by { sides_add_up(shape, shape.rings) }
 
   shape.rings.flat_map(ring => ring_sides(shape.label, ring))
 }
@@ -367,8 +367,9 @@ spec fn is_lean_shape(shape: RoundedShape, full: RoundedShape) -> Bool {
     and lean.are_lean_forms(shape.polygons, full.polygons)
 }
 
-proof fn sides_add_up(label: Str, rings: [List<Point>]) {
-  claim rings.flat_map(ring => ring_sides(label, ring)).size == sides_in(rings)
+// This takes the shape for its label. A lemma's own Str could be too long to label a Segment.
+proof fn sides_add_up(shape: Shape, rings: [List<Point>]) {
+  claim rings.flat_map(ring => ring_sides(shape.label, ring)).size == sides_in(rings)
 
-  if rings.size > 0 { sides_add_up(label, rings[..rings.size - 1]) }
+  if rings.size > 0 { sides_add_up(shape, rings[..rings.size - 1]) }
 }
