@@ -1,0 +1,58 @@
+// Many copies of a small drawing take about as long as that many short strokes.
+
+import snapround { Edge, Original, Point, Polygon, Segment, Shape }
+import ./timing { expect_fast, points, segment, spacing, strokes }
+
+const copies = 80_000
+
+// These drawings take less time than the strokes. Trying every pair takes hundreds of times as
+// long.
+const most_times_slower = 5
+
+fn repeated<T: Copy>(items: [T], times: Size) -> List<T> {
+  List.filled_by(items.size * times, at => items[at % items.size])
+}
+
+// An edge that lists every copy of one segment of a pair.
+fn edge(x1: Int, y1: Int, x2: Int, y2: Int, which: Int) -> Edge {
+  originals = List.filled_by(copies, at => {
+    Original { index: 2 * at + which, label: "line", is_reversed: false }
+  })
+
+  Edge { from: Point(x1, y1), to: Point(x2, y2), originals }
+}
+
+fn time_pair(name: Str, pair: [Segment], edges: [Edge]) {
+  segments = repeated(pair, copies)
+  expect_fast(name, strokes(segments.size), most_times_slower, () => {
+    snapround.round(segments, spacing).edges == edges
+  })
+}
+
+fn time_lots() {
+  wide = points([(0, 0), (200, 0), (200, 100), (0, 100)])
+  tall = points([(50, 100), (150, 100), (150, 400), (50, 400)])
+  touched = points([(0, 0), (200, 0), (200, 100), (150, 100), (50, 100), (0, 100)])
+  shapes = repeated([Shape("wide", [wide]), Shape("tall", [tall])], copies / 2)
+  pair = [touched, tall].map(outer => List.filled(1, Polygon { outer, holes: [] }))
+  expect_fast("lots", strokes(4 * shapes.size), most_times_slower, () => {
+    rounded = snapround.round_shapes(shapes, [], spacing).shapes
+    rounded.map(shape => shape.polygons) == repeated(pair, copies / 2)
+  })
+}
+
+fn main() {
+  time_pair(
+    "a T",
+    [segment(0, 0, 100, 0), segment(50, 0, 50, 200)],
+    [edge(0, 0, 50, 0, 0), edge(50, 0, 100, 0, 0), edge(50, 0, 50, 200, 1)],
+  )
+
+  time_pair(
+    "a near miss",
+    [segment(0, 0, 100, 100), segment(60, 40, 250, -150)],
+    [edge(0, 0, 100, 100, 0), edge(60, 40, 250, -150, 1)],
+  )
+
+  time_lots()
+}
