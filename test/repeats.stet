@@ -1,5 +1,6 @@
 // Many copies of a small drawing take about as long as that many short strokes.
 
+import random
 import snapround { Edge, Original, Point, Polygon, Segment, Shape }
 import ./timing { expect_fast, points, segment, spacing, strokes }
 
@@ -41,7 +42,30 @@ fn time_lots() {
   })
 }
 
+// The ends are on a small lattice, so the segments often touch, overlap, cross or nearly do.
+fn time_any_drawing(seed: Int) {
+  var rng = random.new(seed)
+  drawing = List.filled_by(rng.between(2, 6), _ => {
+    segment(37 * rng.below(6), 37 * rng.below(6), 37 * rng.below(6), 37 * rng.below(6))
+  })
+
+  paths = snapround.round(drawing, spacing).paths
+  var trips = List<Segment>(), expected = List<List<Point>>()
+  for _ in 0..copies {
+    (at, is_turned) = (rng.below(drawing.size), rng.below(2) == 0)
+    (from, to) = (drawing[at].from, drawing[at].to)
+    trips.push(if is_turned { Segment("back", to, from) } else { Segment("out", from, to) })
+    expected.push(if is_turned { paths[at].reversed() } else { paths[at] })
+  }
+
+  expect_fast("drawing {seed}", strokes(copies), most_times_slower, () => {
+    snapround.round(trips, spacing).paths == expected
+  })
+}
+
 fn main() {
+  for seed in 0..20 { time_any_drawing(seed) }
+
   time_pair(
     "a T",
     [segment(0, 0, 100, 0), segment(50, 0, 50, 200)],
