@@ -5,9 +5,26 @@ import ./grid { Grid }
 import ./proofs/squares
 import ./tree { Bounds, Tree }
 
-// Returns the center of each hot square, once. Lines that touch or overlap need no search, since
-// they start and stop doing so at endpoints.
+// Returns the center of each hot square, once.
 pub fn centers(grid: Grid, lines: [Line]) -> List<Point> {
+  proved require every line in lines { grid.has_squares_for(line) }
+  claim every center: Point {
+    result.count_of(center) == if is_hot(grid, lines, center) { 1 } else { 0 }
+  }
+
+  // A copy makes no more squares hot. No cut in the tree can part copies, so a search that came
+  // near one would have to try them all.
+  distinct = Set.of(lines).keys()
+  prove every line: Line { distinct.has(line) == lines.has(line) }
+  prove every center: Point {
+    is_hot(grid, distinct, center) == is_hot(grid, lines, center)
+  }
+
+  search(grid, distinct)
+}
+
+// Lines that touch or overlap needn't be found, since they start and stop doing so at endpoints.
+fn search(grid: Grid, lines: [Line]) -> List<Point> {
   proved require every line in lines { grid.has_squares_for(line) }
   claim every center: Point {
     result.count_of(center) == if is_hot(grid, lines, center) { 1 } else { 0 }
