@@ -32,4 +32,5 @@
 - Asking for lean polygons changes only the polygons. Leftovers are never joined up.
 - Rounding 250,000 small lots, one shape with 100,000 holes, or one shape of 100,000 islands with a hole each, takes at most about three times as long as rounding their sides alone. On large maps, asking for lean polygons takes at most about half as long again as not asking.
 - Repeats cost about as much as any other short segments: 80,000 copies of a small drawing take a few seconds at most.
+- A few far-off segments add at most about half to a large drawing's memory, and at most about double its time.
 - The owner accepts README.md's limits on speed, on long labels and on the recursion's unproved depth.

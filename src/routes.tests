@@ -51,7 +51,7 @@ test "more copies of a line than fit in a leaf" {
   expect paths(grid, lines) == plain_paths(grid, lines)
 }
 
-test "lines that make the tree as deep as it gets" {
+test "lines at ever-doubling distances" {
   var lines = List.filled(20, line(0, 0, 0, 0))
   for bits in 0..62 {
     far = 1 << bits

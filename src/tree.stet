@@ -20,8 +20,9 @@ const lines_per_guide = 8
 const trial_lines = 32
 const trial_guides = 16
 
-// The most slanted cuts on the way to a leaf. Each about halves the lines, so this is plenty.
-const max_slants = 64
+// The most cuts on the way to a leaf that are chosen by a sample. Most of them leave no part with
+// over three quarters of the lines, so this is plenty.
+const max_sampled_cuts = 128
 
 // What's true of each line in a part of the tree.
 pub data Bounds { starts: Rect, ends: Rect, least_extent: i128, band: Band }
@@ -48,18 +49,18 @@ pub fn Tree.new(
 ) -> Tree {
   claim every line: Line { result.copies(line) == (old lines).count_of(line) }
 
-  grow(lines, sample(searchers, searchers.size / lines_per_guide), max_slants, enters)
+  grow(lines, sample(searchers, searchers.size / lines_per_guide), max_sampled_cuts, enters)
 }
 
 // `outer_guides` is a sample of the searchers that enter this part's parent, in no order.
 fn grow(
   take lines: List<Line>,
   outer_guides: [Line],
-  slants_left: Size,
+  sampled_cuts_left: Size,
   enters: pure fn(Line, Bounds) -> Bool,
 ) -> Tree {
   claim terminates
-  decreases lines.size + slants_left
+  decreases lines.size + sampled_cuts_left
   claim every line: Line { result.copies(line) == (old lines).count_of(line) }
 
   bounds = bounds_of(lines, heading_of(outer_guides))
@@ -69,20 +70,23 @@ fn grow(
 
   wanted = max(trial_guides, lines.size / lines_per_guide)
   guides = outer_guides.filter(guide => enters(guide, bounds)).first_items(wanted)
-  upright = Cut.upright(axis, Int((i128(low) + high).floor_div(2)))
-  slant = if slants_left > 0 { better_slant(upright, lines, guides, enters) } else { none }
-  cut = slant else upright
-  lower = lines.filter(line => cut.is_lower(line))
-  lines.retain(line => not cut.is_lower(line))
+  middle = Int((i128(low) + high).floor_div(2))
+  sampled = if sampled_cuts_left > 0 {
+    better_cut(axis, middle, lines, guides, enters)
+  } else {
+    none
+  }
 
-  // An upright cut halves one of four 64-bit ranges, so there are at most 256 + max_slants levels.
-  left = slants_left - Int(slant is not none)
+  (lower, upper) = (sampled else Cut.upright(axis, middle)).divide(lines)
+
+  // Any other cut halves one of four 64-bit ranges, so the depth is at most 256 + max_sampled_cuts.
+  left = sampled_cuts_left - Int(sampled is not none)
 
   // allow(deep-input): the depth is limited by the width of an Int, and not by the lines.
   Tree {
     bounds,
     lines: [],
-    children: [grow(lower, guides, left, enters), grow(lines, guides, left, enters)],
+    children: [grow(lower, guides, left, enters), grow(upper, guides, left, enters)],
   }
 }
 
@@ -110,13 +114,20 @@ fn Cut.is_lower(self, line: Line) -> Bool {
   }
 }
 
+// Both parts are new lists, and the whole is freed. If one kept its room, each level of the tree
+// would hold that much memory again.
+fn Cut.divide(self, take lines: List<Line>) -> (List<Line>, List<Line>) {
+  (lines.filter(line => @is_lower(line)), lines.filter(line => not @is_lower(line)))
+}
+
 fn offset_sum(heading: Heading, line: Line) -> i128 {
   heading.offset(line.from) + heading.offset(line.to)
 }
 
-// Returns a cut along the guides, if a trial finds that they enter fewer parts than with `upright`.
-fn better_slant(
-  upright: Cut,
+// Returns a cut that suits a sample of the lines better than the one at the middle of `axis` does.
+fn better_cut(
+  axis: Axis,
+  middle: Int,
   lines: [Line],
   guides: [Line],
   enters: pure fn(Line, Bounds) -> Bool,
@@ -124,8 +135,34 @@ fn better_slant(
   // In a small part, the trial would cost more than it could save.
   if lines.size < 2 * trial_lines { return none }
 
-  (tried, few, heading) =
-    (sample(lines, trial_lines), guides.first_items(trial_guides), heading_of(guides))
+  tried = sample(lines, trial_lines)
+  fence = fence_before(axis, middle, tried)
+  upright = fence else Cut.upright(axis, middle)
+  better_slant(upright, tried, guides.first_items(trial_guides), enters) else fence
+}
+
+// If `middle` is far from most of the lines, returns a cut just outside those. It takes off all the
+// far-off lines on that side at once, where cuts at the middle might each take one.
+fn fence_before(axis: Axis, middle: Int, tried: [Line]) -> Cut? {
+  proved require tried.size == trial_lines
+
+  values = tried.map(line => i128(axis.of(line))).sorted()
+  (low, high) = (values[trial_lines / 4], values[trial_lines * 3 / 4 - 1])
+  reach = 2 * (high - low)
+  if middle < low - reach { return Cut.upright(axis, Int(low - reach - 1)) }
+  if middle > high + reach { Cut.upright(axis, Int(high + reach)) } else { none }
+}
+
+// Returns a cut along the guides, if a trial finds that they enter fewer parts than with `upright`.
+fn better_slant(
+  upright: Cut,
+  tried: [Line],
+  few: [Line],
+  enters: pure fn(Line, Bounds) -> Bool,
+) -> Cut? {
+  proved require tried.size == trial_lines
+
+  heading = heading_of(few)
   upright_entries = upright.entries(tried, few, enters)
   if upright_entries <= few.size { return none }
 
