@@ -31,6 +31,7 @@
 - A lean ring loses each vertex where it runs exactly straight on, unless another ring of the same shape touches it there. Another shape, a loose segment or a leftover doesn't keep a vertex.
 - Asking for lean polygons changes only the polygons. Leftovers are never joined up.
 - Rounding 250,000 small lots, one shape with 100,000 holes, or one shape of 100,000 islands with a hole each, takes at most about three times as long as rounding their sides alone. On large maps, asking for lean polygons takes at most about half as long again as not asking.
+- A few families of parallel lines that don't cross, such as 80,000 chevrons or nested outlines, take a few seconds, and the time grows about in step with the drawing.
 - Repeats cost about as much as any other short segments: 80,000 copies of a small drawing take a few seconds at most.
 - A few far-off segments add at most about half to a large drawing's memory, and at most about double its time.
 - The owner accepts README.md's limits on speed, on long labels and on the recursion's unproved depth.

@@ -14,13 +14,17 @@ type Run = Int where -longest_run <= it <= longest_run
 
 pub data Heading { dx: Run, dy: Run } where dx != 0 or dy != 0
 
-pub const level = Heading { dx: 1, dy: 0 }
+const level = Heading { dx: 1, dy: 0 }
 
 // The way that the line runs, or very nearly if it's huge. A line of no length is level.
 pub fn Heading.along(line: Line) -> Heading {
   shrink: i128 = if line.extent() <= longest_run { 1 } else { 16 }
   (dx, dy) = (Int(line.dx() / shrink), Int(line.dy() / shrink))
   if dx == 0 and dy == 0 { level } else { Heading { dx, dy } }
+}
+
+pub fn Heading.is_parallel_to(self, other: Heading) -> Bool {
+  @offset(Point(other.dx, other.dy)) == 0
 }
 
 // How far the point is to the left of the origin, times the heading's length.
@@ -34,13 +38,18 @@ fn Heading.width_of_square(self, grid: Grid) -> i128 {
 // The points whose offsets are from `low` to `high`.
 pub data Band { heading: Heading, low: i128, high: i128 }
 
-pub fn Band.empty(heading: Heading) -> Band {
-  Band { heading, low: i128.max_value(), high: i128.min_value() }
-}
+// The narrowest band along the heading that holds the lines.
+pub fn Band.around(lines: [Line], heading: Heading) -> Band {
+  claim every line in lines { result.holds(line.from) and result.holds(line.to) }
 
-pub fn Band.widened_for(self, line: Line) -> Band {
-  (from, to) = (@heading.offset(line.from), @heading.offset(line.to))
-  Band { ..self, low: min(@low, min(from, to)), high: max(@high, max(from, to)) }
+  var low = i128.max_value(), high = i128.min_value()
+  for line in lines {
+    (from, to) = (heading.offset(line.from), heading.offset(line.to))
+    low = min(low, min(from, to))
+    high = max(high, max(from, to))
+  }
+
+  Band { heading, low, high }
 }
 
 // Whether the line may cross one that's in the band. It can't if it only touches the band's side.

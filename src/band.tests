@@ -3,7 +3,7 @@ import ./shapes { line }
 // The points where x - y is from 0 to 20.
 fn diagonal() -> Band {
   first = line(0, 0, 100, 100)
-  Band.empty(Heading.along(first)).widened_for(first).widened_for(line(70, 50, 30, 10))
+  Band.around([first, line(70, 50, 30, 10)], Heading.along(first))
 }
 
 test "a line that only touches a band's side crosses nothing in it" {
@@ -24,4 +24,10 @@ test "the shortest and longest lines have headings" {
   expect Heading.along(line(3, 4, 3, 4)) == level
   falling = Heading.along(line(low, high, high, low))
   expect falling.dx > 0 and falling.dy == -falling.dx
+}
+
+test "headings are parallel whatever their lengths and directions" {
+  rising = Heading { dx: 2, dy: 3 }
+  expect rising.is_parallel_to(Heading { dx: -4, dy: -6 })
+  expect not rising.is_parallel_to(Heading { dx: 2, dy: -3 })
 }

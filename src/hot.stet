@@ -121,7 +121,7 @@ fn may_cross_shorter(line: Line, bounds: Bounds) -> Bool {
   }
 
   if bounds.least_extent > line.extent() or not line.rect().overlaps(bounds.rect()) { return false }
-  if not bounds.band.may_be_crossed_by(line) { return false }
+  if not bounds.bands.all(band => band.may_be_crossed_by(line)) { return false }
   (line.has_on_left(bounds.starts) and line.has_on_right(bounds.ends))
     or (line.has_on_right(bounds.starts) and line.has_on_left(bounds.ends))
 }

@@ -31,7 +31,7 @@ fn may_pass(grid: Grid, line: Line, bounds: Bounds) -> Bool {
     if bounds.holds(dot_at(center)) and grid.meets(line, Rect.at(center)) { result }
   }
 
-  bounds.band.may_be_passed_by(line, grid) and grid.passes(line, bounds.starts)
+  bounds.bands.all(band => band.may_be_passed_by(line, grid)) and grid.passes(line, bounds.starts)
 }
 
 fn path(grid: Grid, centers: Tree, line: Line) -> List<Point> {

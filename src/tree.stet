@@ -4,11 +4,12 @@
 // long diagonals apart, where one box around each would overlap all the others.
 //
 // That isn't enough for lines that lie side by side with uneven ends, since a search along them
-// would enter both parts of nearly every cut. So a few of the searches guide the building. Each
-// part is also bounded by a band that runs their way, and is cut that way where it saves them work.
+// would enter both parts of nearly every cut. Nor is it where two families of lines meet, as in
+// chevrons. So a few of the searches guide the building. Each part is also bounded by bands that
+// run their ways and its own lines' way, and is cut by one of those where it saves them work.
 
 import random
-import ./band { Band, Heading }
+import ./band as bands { Band, Heading }
 import ./geometry { Line, Point, Rect }
 
 const leaf_size = 16
@@ -16,16 +17,22 @@ const leaf_size = 16
 // A part keeps a guide for this many of its lines, so that guiding costs less than dividing.
 const lines_per_guide = 8
 
-// A cut is tried on this many of a part's lines and guides.
-const trial_lines = 32
-const trial_guides = 16
+// In a part with fewer lines, trying out cuts would cost more than it could save.
+const least_for_trial = 64
+
+// A part's bands run along some of this many of its lines and guides.
+const few = 16
+
+// This is enough for a family of parallel lines and one at each of its ends. Searches that need
+// some other band go on to a part's children, where they're more of the guides.
+const max_bands = 3
 
 // The most cuts on the way to a leaf that are chosen by a sample. Most of them leave no part with
 // over three quarters of the lines, so this is plenty.
 const max_sampled_cuts = 128
 
 // What's true of each line in a part of the tree.
-pub data Bounds { starts: Rect, ends: Rect, least_extent: i128, band: Band }
+pub data Bounds { starts: Rect, ends: Rect, least_extent: i128, bands: List<Band> }
 
 // A rectangle that holds the whole of each line.
 pub fn Bounds.rect(self) -> Rect { @starts.joined(@ends) }
@@ -63,16 +70,16 @@ fn grow(
   decreases lines.size + sampled_cuts_left
   claim every line: Line { result.copies(line) == (old lines).count_of(line) }
 
-  bounds = bounds_of(lines, heading_of(outer_guides))
+  bounds = guided_bounds(lines, outer_guides, enters)
   axis = bounds.widest_axis()
   (low, high) = bounds.range(axis)
   if lines.size <= leaf_size or low >= high { return Tree { bounds, lines, children: [] } }
 
-  wanted = max(trial_guides, lines.size / lines_per_guide)
+  wanted = max(few, lines.size / lines_per_guide)
   guides = outer_guides.filter(guide => enters(guide, bounds)).first_items(wanted)
   middle = Int((i128(low) + high).floor_div(2))
   sampled = if sampled_cuts_left > 0 {
-    better_cut(axis, middle, lines, guides, enters)
+    better_cut(axis, middle, lines, bounds, guides, enters)
   } else {
     none
   }
@@ -98,19 +105,51 @@ fn sample(lines: [Line], count: Size) -> List<Line> {
   List.filled_by(count, _ => lines[rng.below(lines.size)])
 }
 
-// A long guide's heading is the most exact, and its search has the most to gain.
-fn heading_of(guides: [Line]) -> Heading {
-  longest = guides.first_items(trial_guides).max_by(guide => guide.extent()) else return band.level
-  Heading.along(longest)
+// Bounds the lines by a band along one of their own, and by one along each guide that still enters.
+// A line that's short for the part gets no band, since the rectangles serve it well enough.
+fn guided_bounds(lines: [Line], guides: [Line], enters: pure fn(Line, Bounds) -> Bool) -> Bounds {
+  claim every line in lines { result.holds(line) }
+  claim every axis: Axis { result.is_tight(axis, lines) }
+
+  var bounds = bounds_of(lines, [])
+  width = bounds.width(bounds.widest_axis())
+  longest = lines.first_items(few).max_by(line => line.extent())
+  if longest is some(own) and 2 * own.extent() > width {
+    bounds.bands.push(Band.around(lines, Heading.along(own)))
+  }
+
+  var tries = bounds.bands.size
+  for guide in guides.first_items(few) {
+    if tries == max_bands { break }
+    if 2 * guide.extent() <= width { continue }
+
+    heading = Heading.along(guide)
+    has_band = bounds.bands.any(band => band.heading.is_parallel_to(heading))
+    if has_band or not enters(guide, bounds) { continue }
+
+    // Each band costs every search some time. The first is kept to cut by, and the rest if they
+    // help.
+    tries += 1
+    bounds.bands.push(Band.around(lines, heading))
+    if tries > 1 and enters(guide, bounds) { _ = bounds.bands.pop() }
+  }
+
+  bounds
 }
 
 // A way to divide lines in two, and the greatest value that's in the lower part.
-type Cut = upright(Axis, Int) | slanted(Heading, i128)
+type Cut =
+  | upright(Axis, Int)
+  // By where a line is, across the heading.
+  | slanted(Heading, i128)
+  // By how far a line strays from running along the heading, which parts one family from others.
+  | tilted(Heading, i128)
 
 fn Cut.is_lower(self, line: Line) -> Bool {
   match self {
     :upright(axis, limit) => axis.of(line) <= limit
     :slanted(heading, limit) => offset_sum(heading, line) <= limit
+    :tilted(heading, limit) => tilt(heading, line) <= limit
   }
 }
 
@@ -124,64 +163,87 @@ fn offset_sum(heading: Heading, line: Line) -> i128 {
   heading.offset(line.from) + heading.offset(line.to)
 }
 
+fn tilt(heading: Heading, line: Line) -> i128 {
+  (heading.offset(line.to) - heading.offset(line.from)).abs()
+}
+
 // Returns a cut that suits a sample of the lines better than the one at the middle of `axis` does.
 fn better_cut(
   axis: Axis,
   middle: Int,
   lines: [Line],
+  bounds: Bounds,
   guides: [Line],
   enters: pure fn(Line, Bounds) -> Bool,
 ) -> Cut? {
-  // In a small part, the trial would cost more than it could save.
-  if lines.size < 2 * trial_lines { return none }
+  if lines.size < least_for_trial { return none }
 
-  tried = sample(lines, trial_lines)
+  // A large part gets a larger trial, since a small one can miss a sparse family among dense ones.
+  tried = sample(lines, 4 * lines.size.isqrt())
   fence = fence_before(axis, middle, tried)
   upright = fence else Cut.upright(axis, middle)
-  better_slant(upright, tried, guides.first_items(trial_guides), enters) else fence
+  headings = bounds.bands.map(band => band.heading)
+  better_slant(upright, tried, headings, guides.first_items(tried.size / 2), enters) else fence
 }
 
 // If `middle` is far from most of the lines, returns a cut just outside those. It takes off all the
 // far-off lines on that side at once, where cuts at the middle might each take one.
 fn fence_before(axis: Axis, middle: Int, tried: [Line]) -> Cut? {
-  proved require tried.size == trial_lines
+  proved require tried.size >= 2
 
   values = tried.map(line => i128(axis.of(line))).sorted()
-  (low, high) = (values[trial_lines / 4], values[trial_lines * 3 / 4 - 1])
+  (low, high) = (values[tried.size / 4], values[tried.size * 3 / 4 - 1])
   reach = 2 * (high - low)
   if middle < low - reach { return Cut.upright(axis, Int(low - reach - 1)) }
   if middle > high + reach { Cut.upright(axis, Int(high + reach)) } else { none }
 }
 
-// Returns a cut along the guides, if a trial finds that they enter fewer parts than with `upright`.
+// Returns the cut by one of the headings whose parts the guides enter least, if that's less than
+// with `upright`.
 fn better_slant(
   upright: Cut,
   tried: [Line],
-  few: [Line],
+  headings: [Heading],
+  guides: [Line],
   enters: pure fn(Line, Bounds) -> Bool,
 ) -> Cut? {
-  proved require tried.size == trial_lines
+  first = try headings.first()
+  var cuts: List<Cut> = [upright]
+  if median(tried.map(line => tilt(first, line))) is some(limit) {
+    cuts.push(:tilted(first, limit))
+  }
 
-  heading = heading_of(few)
-  upright_entries = upright.entries(tried, few, enters)
-  if upright_entries <= few.size { return none }
+  for heading in headings {
+    if median(tried.map(line => offset_sum(heading, line))) is some(limit) {
+      cuts.push(:slanted(heading, limit))
+    }
+  }
 
-  // Lines that tie for the greatest sum go in the upper part, even if they're most of the lines.
-  sums = tried.map(line => offset_sum(heading, line)).sorted()
-  limit = try sums[..trial_lines / 2].last_where(sum => sum < sums[trial_lines - 1])
-  slanted = Cut.slanted(heading, limit)
-  if slanted.entries(tried, few, enters) < upright_entries { slanted } else { none }
+  best = try cuts.find_min_by(cut => cut.entries(tried, headings, guides, enters))
+  if best > 0 { cuts[best] } else { none }
+}
+
+// Values that tie for the greatest are left above the result, even if they're most of the values.
+fn median(take values: List<i128>) -> i128? {
+  values.sort()
+  greatest = try values.last()
+  try values[..values.size / 2].last_where(value => value < greatest)
 }
 
 // How many times a guide enters one of the two parts.
-fn Cut.entries(self, lines: [Line], guides: [Line], enters: pure fn(Line, Bounds) -> Bool) -> Int {
-  heading = heading_of(guides)
-  lower = bounds_of(lines.filter(line => @is_lower(line)), heading)
-  upper = bounds_of(lines.filter(line => not @is_lower(line)), heading)
+fn Cut.entries(
+  self,
+  lines: [Line],
+  headings: [Heading],
+  guides: [Line],
+  enters: pure fn(Line, Bounds) -> Bool,
+) -> Int {
+  lower = bounds_of(lines.filter(line => @is_lower(line)), headings)
+  upper = bounds_of(lines.filter(line => not @is_lower(line)), headings)
   guides.count(guide => enters(guide, lower)) + guides.count(guide => enters(guide, upper))
 }
 
-fn bounds_of(lines: [Line], heading: Heading) -> Bounds {
+fn bounds_of(lines: [Line], headings: [Heading]) -> Bounds {
   claim every line in lines { result.holds(line) }
   claim every axis: Axis { result.is_tight(axis, lines) }
 
@@ -191,23 +253,14 @@ fn bounds_of(lines: [Line], heading: Heading) -> Bounds {
     high: Point(Int.min_value(), Int.min_value()),
   }
 
-  var bounds = Bounds {
-    starts: nowhere,
-    ends: nowhere,
-    least_extent: i128.max_value(),
-    band: Band.empty(heading),
-  }
-
+  var starts = nowhere, ends = nowhere, least_extent = i128.max_value()
   for line in lines {
-    bounds = Bounds {
-      starts: bounds.starts.joined(Rect.at(line.from)),
-      ends: bounds.ends.joined(Rect.at(line.to)),
-      least_extent: min(bounds.least_extent, line.extent()),
-      band: bounds.band.widened_for(line),
-    }
+    starts = starts.joined(Rect.at(line.from))
+    ends = ends.joined(Rect.at(line.to))
+    least_extent = min(least_extent, line.extent())
   }
 
-  bounds
+  Bounds { starts, ends, least_extent, bands: headings.map(heading => Band.around(lines, heading)) }
 }
 
 type Axis = from_x | from_y | to_x | to_y
@@ -248,8 +301,7 @@ pub spec fn Bounds.holds(self, line: Line) -> Bool {
   @starts.holds(line.from)
     and @ends.holds(line.to)
     and @least_extent <= line.extent()
-    and @band.holds(line.from)
-    and @band.holds(line.to)
+    and every band in @bands { band.holds(line.from) and band.holds(line.to) }
 }
 
 // Whether some line is at each end of the range, so that splitting it leaves lines on both sides.

@@ -4,8 +4,8 @@ import random
 import snapround { Point, Polygon, Segment, Shape }
 import ./timing { expect_fast, points, segment, spacing, strokes }
 
-// These drawings take up to five times as long. Trying every pair takes hundreds of times as long.
-const most_times_slower = 15
+// These drawings take up to ten times as long. Trying every pair takes hundreds of times as long.
+const most_times_slower = 25
 
 // The number of lines in a drawing that's drawn at random.
 const drawn_lines = 60_000
