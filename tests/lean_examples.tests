@@ -14,6 +14,13 @@ fn expect_lean(rings: [List<(Int, Int)>], polygons: [Polygon], spacing: Int = 10
   expect rounded.shapes == [intact("area", polygons)] and rounded.collapsed.is_empty()
 }
 
+// Each ring is a shape of its own, and gives one polygon.
+fn expect_lean_map(rings: [List<(Int, Int)>], outers: [List<(Int, Int)>]) {
+  rounded = round_shapes_lean(rings.map(ring => shape("lot", [ring])), [], 10)
+  expect rounded.shapes == outers.map(outer => intact("lot", [polygon(outer)]))
+  expect rounded.collapsed.is_empty()
+}
+
 fn full_polygons(rings: [List<(Int, Int)>]) -> List<Polygon> {
   round_shapes([shape("area", rings)], [], 10).shapes[0].polygons
 }
@@ -110,6 +117,12 @@ test "an outer ring keeps the vertex where a hole touches it" {
   )
 }
 
+test "so does one that was given with that vertex, and its hole" {
+  outer: List<(Int, Int)> = [(0, 0), (60, 0), (60, 40), (30, 40), (0, 40)]
+  hole: List<(Int, Int)> = [(20, 20), (30, 40), (40, 20)]
+  expect_lean([outer, hole], [polygon(outer, [hole])])
+}
+
 test "a hole keeps the vertex where another hole or an island touches it" {
   lake: List<(Int, Int)> = [(10, 10), (10, 50), (50, 50), (50, 30), (50, 10)]
   pond: List<(Int, Int)> = [(50, 30), (70, 40), (70, 20)]
@@ -121,15 +134,61 @@ test "a hole keeps the vertex where another hole or an island touches it" {
   )
 }
 
-test "a polygon keeps the vertex where another touches it, but only one of its own shape" {
+test "a polygon keeps the vertex where another touches it, of its own shape or not" {
   tip: List<(Int, Int)> = [(40, 20), (60, 10), (60, 30)]
-  expect_lean(
-    [square(0, 40), tip],
-    [polygon([(0, 0), (40, 0), (40, 20), (40, 40), (0, 40)]), polygon(tip)],
-  )
+  touched: List<(Int, Int)> = [(0, 0), (40, 0), (40, 20), (40, 40), (0, 40)]
+  expect_lean([square(0, 40), tip], [polygon(touched), polygon(tip)])
+  expect_lean_map([square(0, 40), tip], [touched, tip])
+}
 
-  expect round_shapes_lean([shape("lot", [square(0, 40)]), shape("tip", [tip])], [], 10).shapes
-    == [intact("lot", [polygon(square(0, 40))]), intact("tip", [polygon(tip)])]
+test "three lots at a T share its vertex, and lose the one that two run straight through" {
+  expect_lean_map(
+    [
+      [(0, 40), (80, 40), (80, 80), (0, 80)],
+      [(0, 0), (41, 0), (39, 19), (39, 41), (0, 40)],
+      [(41, 0), (80, 0), (80, 40), (39, 41), (39, 19)],
+    ],
+    [
+      [(0, 40), (40, 40), (80, 40), (80, 80), (0, 80)],
+      [(0, 0), (40, 0), (40, 40), (0, 40)],
+      [(40, 0), (80, 0), (80, 40), (40, 40)],
+    ],
+  )
+}
+
+test "a lot keeps the vertex where a neighbor's corner touches it" {
+  tip: List<(Int, Int)> = [(40, 20), (70, 0), (70, 40)]
+  expect_lean_map([square(0, 40), tip], [[(0, 0), (40, 0), (40, 20), (40, 40), (0, 40)], tip])
+}
+
+test "shapes that overlap keep the vertices where they cross, though both run straight on" {
+  expect_lean_map(
+    [square(0, 40), square(20, 60)],
+    [
+      [(0, 0), (40, 0), (40, 20), (40, 40), (20, 40), (0, 40)],
+      [(20, 20), (40, 20), (60, 20), (60, 60), (20, 60), (20, 40)],
+    ],
+  )
+}
+
+test "shapes that run straight along the same two edges both lose the vertex" {
+  expect_lean_map(
+    [square(0, 40), [(0, 0), (20, 0), (40, 0), (40, 40), (0, 40)]],
+    [square(0, 40), square(0, 40)],
+  )
+}
+
+test "another shape's leftover and a loose segment keep no vertex" {
+  wall = shape("wall", [[(40, 19), (70, 19), (70, 21), (40, 21)]])
+  road = Segment("road", Point(20, -20), Point(20, 60))
+  rounded = round_shapes_lean([shape("lot", [square(0, 40)]), wall], [road], 10)
+  leftovers = [leftover(40, 20, 70, 20)]
+  expect rounded.shapes == [
+    intact("lot", [polygon(square(0, 40))]),
+    RoundedShape { ..intact("wall", []), leftovers, collapsed_rings: [0] },
+  ]
+
+  expect rounded.collapsed == [CollapsedShape { index: 1, label: "wall" }]
 }
 
 test "a ring loses the vertex where a leftover meets it" {
