@@ -70,6 +70,10 @@ test "shapes with holes and islands that touch" (seed: Int) {
   expect_shapes_agree([drawings.mosaic(seed, 3, 2)], [], 1)
 }
 
+test "rectangles that abut, overlap and repeat" (seed: Int, spacing: Fine) {
+  expect_shapes_agree(drawings.rectangles(seed), drawings.scattered(seed, 1, 12), spacing)
+}
+
 test "shapes with any coordinates and any spacing" (
   rings: [[(Int, Int); 3]; 2],
   loose: (Int, Int, Int, Int),

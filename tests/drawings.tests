@@ -68,6 +68,16 @@ pub fn mosaic(seed: Int, cells: Int, cell_width: Int) -> Shape {
   Shape("mosaic", rings)
 }
 
+// Returns a few rectangles on a small lattice, so that their sides often run together or cross.
+pub fn rectangles(seed: Int) -> List<Shape> {
+  var rng = random.new(seed)
+  List.filled_by(rng.between(2, 5), index => {
+    (left, bottom) = (4 * rng.below(3), 4 * rng.below(3))
+    (right, top) = (left + 4 * rng.between(1, 3), bottom + 4 * rng.between(1, 3))
+    shape("shape {index}", [[(left, bottom), (right, bottom), (right, top), (left, top)]])
+  })
+}
+
 // Returns shapes that cover the square from -100 to 100 with no gap or overlap. In the middle are
 // thin triangles, which often have a corner partway along a neighbor's side.
 pub fn tiling(seed: Int) -> List<Shape> {

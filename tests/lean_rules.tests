@@ -9,9 +9,24 @@ import ./shape_rules { depth, is_one_piece, probes }
 fn expect_rules(shapes: [Shape], loose: [Segment], spacing: Int) {
   full = snapround.round_shapes(shapes, loose, spacing)
   points = probes(full)
-  for at, lean in snapround.round_shapes_lean(shapes, loose, spacing).shapes {
-    expect_valid(lean)
-    expect_same_cover(full.shapes[at], lean, points)
+  lean = snapround.round_shapes_lean(shapes, loose, spacing)
+  for at, shape in lean.shapes {
+    expect_valid(shape)
+    expect_same_cover(full.shapes[at], shape, points)
+  }
+
+  expect_sides_meet_at_ends(full.shapes)
+  expect_sides_meet_at_ends(lean.shapes)
+}
+
+// Any two sides on the map either have the same two ends, or meet at most at an end of both. If two
+// met anywhere else, they'd cross or an end of one would be partway along the other.
+fn expect_sides_meet_at_ends(shapes: [RoundedShape]) {
+  all = shapes.flat_map(rings_of).flat_map(ring => sides(ring))
+  vertices = Set.of(all.map(side => side.from)).keys()
+  for at, side in all {
+    expect vertices.all(point => not side.holds(point) or point == side.from or point == side.to)
+    expect not all[..at].any(other => side.crosses(other))
   }
 }
 
@@ -23,14 +38,9 @@ fn expect_valid(shape: RoundedShape) {
     expect polygon.holes.map(spelled).is_sorted() and is_one_piece(polygon)
   }
 
-  rings = rings_of(shape)
-  vertices = rings.flat_map(ring => ring)
-  for ring in rings {
+  for ring in rings_of(shape) {
     expect ring.size >= 3 and Set.of(ring).size == ring.size
     expect spelled(ring).min() == spelled(ring).first()
-    for side in sides(ring) {
-      expect vertices.all(point => not side.holds(point) or point == side.from or point == side.to)
-    }
   }
 }
 
@@ -63,4 +73,8 @@ test "the same holds in a large mosaic, where many rings touch" {
 
 test "the same holds for shapes that tile a square" (seed: Int, spacing: Fine) {
   expect_rules(drawings.tiling(seed), drawings.scattered(seed, 2, 14), spacing)
+}
+
+test "the same holds for rectangles that abut, overlap and repeat" (seed: Int, spacing: Fine) {
+  expect_rules(drawings.rectangles(seed), drawings.scattered(seed, 1, 12), spacing)
 }

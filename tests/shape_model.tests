@@ -59,8 +59,8 @@ pub fn round(shapes: [Shape], loose: [Segment], spacing: Int) -> RoundedShapes? 
 
 // The same result with lean polygons.
 pub fn lean(full: RoundedShapes) -> RoundedShapes {
+  rings = full.shapes.flat_map(rings_of)
   shapes = full.shapes.map(shape => {
-    rings = rings_of(shape)
     polygons = shape.polygons.map(polygon => {
       holes = polygon.holes.map(hole => lean_ring(hole, rings)).sorted_by(spelled)
       Polygon { outer: lean_ring(polygon.outer, rings), holes }
@@ -76,17 +76,22 @@ pub fn rings_of(shape: RoundedShape) -> List<List<Point>> {
   shape.polygons.flat_map(polygon => polygon.holes + [polygon.outer])
 }
 
-// Takes out one vertex at a time, while any lies between its neighbors and is on no other ring.
+// A vertex goes only if every ring through it runs straight on along the same two edges.
 fn lean_ring(ring: [Point], rings: [List<Point>]) -> List<Point> {
-  for at, vertex in ring {
-    rest = ring[at + 1..] + ring[..at]
-    shortcut = Side { from: rest[rest.size - 1], to: rest[0] }
-    if shortcut.holds(vertex) and rings.count(other => other.has(vertex)) == 1 {
-      return lean_ring(rest, rings)
-    }
-  }
+  kept = ring.filter(vertex => {
+    own = shortcut(ring, vertex)
+    others = rings.filter(other => other.has(vertex)).map(other => shortcut(other, vertex))
+    not (own.holds(vertex) and others.all(other => other == own or other == own.turned()))
+  })
 
-  from_least(ring)
+  from_least(kept)
+}
+
+// The side that would join the vertex's two neighbors.
+fn shortcut(ring: [Point], vertex: Point) -> Side {
+  at = ring.find(vertex) else panic("it's on the ring")
+  rest = ring[at + 1..] + ring[..at]
+  Side { from: rest[rest.size - 1], to: rest[0] }
 }
 
 fn with_parity(runs: [Side], parity: Int) -> List<Side> {
@@ -184,6 +189,14 @@ pub fn Side.holds(self, point: Point) -> Bool {
   min(@from.x, @to.x) <= point.x <= max(@from.x, @to.x)
     and min(@from.y, @to.y) <= point.y <= max(@from.y, @to.y)
     and turn(self, Side { from: @from, to: point }) == 0
+}
+
+// Whether each has its ends on opposite sides of the other.
+pub fn Side.crosses(self, other: Side) -> Bool { @separates(other) and other.separates(self) }
+
+fn Side.separates(self, other: Side) -> Bool {
+  turn(self, Side { from: @from, to: other.from }) * turn(self, Side { from: @from, to: other.to })
+    < 0
 }
 
 pub fn Side.middle(self) -> Vector { stroke(@from, @to).at(whole(1).half()) }
