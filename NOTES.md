@@ -1,7 +1,7 @@
 # Notes
 
 ## Open questions about the spec
-- Should a lean ring drop a straight vertex where another ring of its shape touches it? The ticket for lean polygons drops every straight vertex, but the rings would then touch partway along a side, against rule 8. So that vertex is kept. The ring (0, 0) (60, 0) (60, 40) (30, 40) (0, 40), with the hole (20, 20) (30, 40) (40, 20), keeps (30, 40). If a touch need only be a vertex of one of the two rings, it could go.
+None.
 
 ## Rules that must always hold
 1. Every vertex lies exactly on the grid.
@@ -11,12 +11,14 @@
 5. No segment is lost. It's either reported once as collapsed, or listed once on each edge that it runs along and on no others.
 6. The answer is exact for any coordinates, however large.
 7. Rounding shapes gives exactly the lines that `round` gives for the loose segments followed by every side.
-8. Every polygon is valid, and a shape's polygons never overlap. A ring has at least three vertices and repeats none, a shape's rings touch only at vertices of both, and a polygon's inside is all one piece. That goes for lean polygons too.
+8. Every polygon is valid, and a shape's polygons never overlap. A ring has at least three vertices and repeats none, and a polygon's inside is all one piece. That goes for lean polygons too.
 9. A shape's rings use, once each, just the edges that its sides run along an odd number of times, though a lean ring joins those of a straight run into one side. Its other edges are its leftovers. A ring with no odd edge of its own, and a shape with no polygon, are reported as collapsed.
 10. A point more than half a square's diagonal from all of a shape's sides is in its polygons exactly when it was inside the shape.
 11. Shapes that didn't overlap still don't, and no gap opens along a border that they shared.
 12. A lean polygon covers exactly the same points as the polygon that it came from.
 13. A lean ring only loses vertices. None is added or moved, and the rest keep their order.
+14. Rings touch only at vertices, across the whole map. Two sides of polygons, lean or full, of one shape or of two, either have the same two ends or meet at most at an end of both.
+15. A program that imports the package can be released, whether it rounds segments, shapes or lean polygons, unless it says `must not panic`.
 
 ## Other rules
 - Grid points are the multiples of the spacing, and each is the center of a square. A square owns its low x and low y sides, so a coordinate that's exactly halfway rounds up, even when it's negative.
@@ -28,7 +30,7 @@
 - A ring's last point is dropped if it repeats the first, but only once, and not from a one-point ring. Other repeated points give sides of no length.
 - Shapes may overlap, and are never merged. A point is inside one if a ray from it crosses that shape's sides an odd number of times.
 - Outer rings run counterclockwise and holes clockwise, with y upward. Each starts at its least vertex, and keeps the vertices where it runs straight on, unless it's lean. Holes, polygons and leftovers are sorted, by the vertices that they have.
-- A lean ring loses each vertex where it runs exactly straight on, unless another ring of the same shape touches it there. Another shape, a loose segment or a leftover doesn't keep a vertex.
+- A lean ring loses a vertex only if every ring through it, of any shape in the call, runs exactly straight on along the same two edges. Otherwise each of those rings keeps it. A loose segment or a leftover doesn't keep a vertex.
 - Asking for lean polygons changes only the polygons. Leftovers are never joined up.
 - Rounding 250,000 small lots, one shape with 100,000 holes, or one shape of 100,000 islands with a hole each, takes at most about three times as long as rounding their sides alone. On large maps, asking for lean polygons takes at most about half as long again as not asking.
 - A few families of parallel lines that don't cross, such as 80,000 chevrons or nested outlines, take a few seconds, and the time grows about in step with the drawing.

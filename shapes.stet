@@ -113,7 +113,8 @@ pub fn round_shapes(shapes: [Shape], segments: [Segment], spacing: Int) -> Round
 }
 
 // Like `round_shapes`, but the polygons lose the vertices where their rings run exactly straight
-// on, except where two of a shape's rings touch. They're sorted by the vertices that remain.
+// on, except where the rings through one, of any shape, don't all take the same two edges. They're
+// sorted by the vertices that remain.
 pub fn round_shapes_lean(shapes: [Shape], segments: [Segment], spacing: Int) -> RoundedShapes
     fails ShapeProblem {
   claim terminates
@@ -124,7 +125,8 @@ pub fn round_shapes_lean(shapes: [Shape], segments: [Segment], spacing: Int) -> 
   }
 
   var rounded = round_shapes(shapes, segments, spacing)
-  for edit shape in rounded.shapes { shape.polygons = lean.of(shape.polygons) }
+  junctions = lean.junctions_of(rounded.shapes.flat_map(shape => lean.ways_of(shape.polygons)))
+  for edit shape in rounded.shapes { shape.polygons = lean.of(shape.polygons, junctions) }
 
   rounded
 }
@@ -354,17 +356,18 @@ spec fn are_collapsed_shapes_of(shapes: [RoundedShape], reports: [CollapsedShape
 }
 
 spec fn is_lean_result(rounded: RoundedShapes, full: RoundedShapes) -> Bool {
+  all = full.shapes.flat_map(shape => lean.ways_in(shape.polygons))
   rounded.lines == full.lines
     and rounded.collapsed == full.collapsed
     and rounded.shapes.size == full.shapes.size
-    and every at, shape in rounded.shapes { is_lean_shape(shape, full.shapes[at]) }
+    and every at, shape in rounded.shapes { is_lean_shape(shape, full.shapes[at], all) }
 }
 
-spec fn is_lean_shape(shape: RoundedShape, full: RoundedShape) -> Bool {
+spec fn is_lean_shape(shape: RoundedShape, full: RoundedShape, all: [lean.Way]) -> Bool {
   shape.label == full.label
     and shape.leftovers == full.leftovers
     and shape.collapsed_rings == full.collapsed_rings
-    and lean.are_lean_forms(shape.polygons, full.polygons)
+    and lean.are_lean_forms(shape.polygons, full.polygons, all)
 }
 
 // This takes the shape for its label. A lemma's own Str could be too long to label a Segment.

@@ -1,7 +1,7 @@
-// Drops the vertices where a shape's rings run straight on.
+// Drops the vertices where rings run straight on.
 //
-// A vertex stays if two of the rings touch there. Valid rings touch only at vertices, and without
-// it one ring's corner would lie partway along the other's side.
+// A vertex stays if it's a junction, where the rings through it don't all take the same two edges.
+// Rings touch only at vertices, and without it one's corner would lie partway along another's side.
 
 part proofs/lean
 
@@ -9,16 +9,66 @@ import ./geometry { Line, Point, Spot }
 import ./polygons { Polygon, are_in_order, first_side }
 import ./rings { is_simple }
 
-// Returns the lean form of all of one shape's polygons, sorted by the vertices that remain.
-pub fn of(full: [Polygon]) -> List<Polygon> {
-  proved require every polygon in full { polygon.is_tidy() }
-  claim are_lean_forms(result, full)
+// A ring's way through one of its vertices.
+pub data Way { before: Point, vertex: Point, after: Point }
 
-  touches = touches_of(full)
-  var lean = full.map(polygon => lean_polygon(polygon, touches))
-  spec all = vertices_of(full)
+pub fn ways_of(polygons: [Polygon]) -> List<Way> {
+  claim result == ways_in(polygons)
+
+  polygons.flat_map(polygon => ring_ways(polygon.outer) + polygon.holes.flat_map(ring_ways))
+}
+
+fn ring_ways(ring: [Point]) -> List<Way> {
+  claim result == ways_around(ring)
+
+  List.filled_by(ring.size, at => way_at(ring, at))
+}
+
+fn way_at(ring: [Point], at: Int) -> Way {
+  proved require 0 <= at < ring.size
+
+  Way {
+    before: ring[if at > 0 { at - 1 } else { ring.size - 1 }],
+    vertex: ring[at],
+    after: ring[if at + 1 < ring.size { at + 1 } else { 0 }],
+  }
+}
+
+pub fn junctions_of(ways: [Way]) -> Set<Point> {
+  claim are_junctions(result, ways)
+
+  var firsts = Map<Point, Way>(), junctions = Set<Point>()
+  for at, way in ways {
+    invariant every point, first in firsts { first.vertex == point and ways.has(first) }
+    invariant every point in junctions { is_junction(point, ways) }
+    invariant every done in ways[..at] {
+      firsts.get(done.vertex) is some(first)
+        and (junctions.has(done.vertex) or take_same_edges(first, done))
+    }
+
+    first = firsts.get_or_insert(way.vertex, way)
+    if way != first and way != first.turned() { junctions.add(way.vertex) }
+  }
+
+  junctions
+}
+
+fn Way.turned(self) -> Way { Way { before: @after, vertex: @vertex, after: @before } }
+
+// Returns the lean form of all of one shape's polygons, sorted by the vertices that remain.
+pub fn of(full: [Polygon], junctions: Set<Point>) -> List<Polygon> {
+  proved require every polygon in full { polygon.is_tidy() }
+  claim every all: [Way] {
+    if are_junctions(junctions, all) { are_lean_forms(result, full, all) }
+  }
+
+  var lean = full.map(polygon => lean_polygon(polygon, junctions))
   spec unsorted = lean
-  prove every at, source in full { is_lean_form(lean[at], source, all) } by {
+  prove every all: [Way] {
+    every at, source in full {
+      if are_junctions(junctions, all) { is_lean_form(lean[at], source, all) }
+    }
+  } by {
     polygon_is_unchanged(lean[at], source, all)
   }
 
@@ -29,59 +79,40 @@ pub fn of(full: [Polygon]) -> List<Polygon> {
   lean
 }
 
-// A ring repeats no vertex, so one that's seen again is on another ring.
-fn touches_of(full: [Polygon]) -> Set<Point> {
-  claim are_touches(result, vertices_of(full))
-
-  vertices = full.flat_map(polygon => polygon.outer + polygon.holes.flat_map(hole => hole))
-  var seen = Set<Point>(), touches = Set<Point>()
-  for at, vertex in vertices {
-    invariant every point: Point { seen.has(point) == (vertices[..at].count_of(point) >= 1) }
-    invariant are_touches(touches, vertices[..at])
-
-    if not seen.add(vertex) { touches.add(vertex) }
+fn lean_polygon(polygon: Polygon, junctions: Set<Point>) -> Polygon {
+  claim every all: [Way] {
+    if are_junctions(junctions, all) { has_lean_rings(result, polygon, all) }
   }
 
-  touches
-}
-
-fn lean_polygon(polygon: Polygon, touches: Set<Point>) -> Polygon {
-  claim every all: [Point] {
-    if are_touches(touches, all) { has_lean_rings(result, polygon, all) }
-  }
-
-  var holes = polygon.holes.map(hole => lean_ring(hole, touches))
+  var holes = polygon.holes.map(hole => lean_ring(hole, junctions))
   holes.sort_by(hole => first_side(hole))
-  Polygon { outer: lean_ring(polygon.outer, touches), holes }
+  Polygon { outer: lean_ring(polygon.outer, junctions), holes }
 }
 
 // The least vertex is never between its neighbors, so the ring still starts there.
-fn lean_ring(ring: [Point], touches: Set<Point>) -> List<Point> {
-  claim every all: [Point] {
-    if are_touches(touches, all) { result == lean_form(ring, all) }
+fn lean_ring(ring: [Point], junctions: Set<Point>) -> List<Point> {
+  claim every all: [Way] {
+    if are_junctions(junctions, all) { result == lean_form(ring, all) }
   }
 
   var kept = List<Point>()
   for at, vertex in ring {
-    before = ring[if at > 0 { at - 1 } else { ring.size - 1 }]
-    after = ring[if at + 1 < ring.size { at + 1 } else { 0 }]
-    if not runs_straight(before, vertex, after) or touches.has(vertex) { kept.push(vertex) }
+    if not way_at(ring, at).is_straight() or junctions.has(vertex) { kept.push(vertex) }
   }
 
   kept
 }
 
-fn runs_straight(before: Point, vertex: Point, after: Point) -> Bool {
-  claim result == is_partway(before, vertex, after)
+fn Way.is_straight(self) -> Bool {
+  claim result == is_partway(@before, @vertex, @after)
 
-  (before < vertex < after or after < vertex < before)
-    and Line { from: before, to: after }.side_of(vertex) == 0
+  (@before < @vertex < @after or @after < @vertex < @before)
+    and Line { from: @before, to: @after }.side_of(@vertex) == 0
 }
 
-// Claims are written in the terms below. `all` has the vertices of all of a shape's rings.
+// Claims are written in the terms below. `all` has the ways of every ring of every shape.
 
-pub spec fn are_lean_forms(lean: [Polygon], full: [Polygon]) -> Bool {
-  all = vertices_of(full)
+pub spec fn are_lean_forms(lean: [Polygon], full: [Polygon], all: [Way]) -> Bool {
   lean.size == full.size
     and (every one in lean {
       any source in full { is_lean_form(one, source, all) }
@@ -92,13 +123,13 @@ pub spec fn are_lean_forms(lean: [Polygon], full: [Polygon]) -> Bool {
     and every at in 1..lean.size { are_in_order(lean[at - 1].outer, lean[at].outer) }
 }
 
-spec fn is_lean_form(lean: Polygon, full: Polygon, all: [Point]) -> Bool {
+spec fn is_lean_form(lean: Polygon, full: Polygon, all: [Way]) -> Bool {
   opaque
 
   has_lean_rings(lean, full, all) and lean.is_tidy() and cover_the_same(lean, full)
 }
 
-spec fn has_lean_rings(lean: Polygon, full: Polygon, all: [Point]) -> Bool {
+spec fn has_lean_rings(lean: Polygon, full: Polygon, all: [Way]) -> Bool {
   opaque
 
   lean.outer == lean_form(full.outer, all)
@@ -112,13 +143,13 @@ spec fn has_lean_rings(lean: Polygon, full: Polygon, all: [Point]) -> Bool {
     and every at in 1..lean.holes.size { are_in_order(lean.holes[at - 1], lean.holes[at]) }
 }
 
-spec fn lean_form(ring: [Point], all: [Point]) -> [Point] { kept_of(ring, ring.size, all) }
+spec fn lean_form(ring: [Point], all: [Way]) -> [Point] { kept_of(ring, ring.size, all) }
 
 // Those of the ring's first `count` vertices that stay.
-spec fn kept_of(ring: [Point], count: Int, all: [Point]) -> [Point] {
+spec fn kept_of(ring: [Point], count: Int, all: [Way]) -> [Point] {
   if not 0 < count <= ring.size { return [] }
   at = count - 1
-  stays = not is_straight_at(ring, at) or all.count_of(ring[at]) >= 2
+  stays = not is_straight_at(ring, at) or is_junction(ring[at], all)
   if stays { kept_of(ring, at, all) + [ring[at]] } else { kept_of(ring, at, all) }
 }
 
@@ -139,12 +170,37 @@ spec fn is_partway(from: Point, point: Point, to: Point) -> Bool {
       or (to.is_before(point) and point.is_before(from)))
 }
 
-spec fn vertices_of(polygons: [Polygon]) -> [Point] {
-  polygons.flat_map(polygon => polygon.outer + polygon.holes.flat_map(hole => hole))
+pub spec fn ways_in(polygons: [Polygon]) -> [Way] {
+  polygons.flat_map(polygon => {
+    ways_around(polygon.outer) + polygon.holes.flat_map(hole => ways_around(hole))
+  })
 }
 
-spec fn are_touches(touches: Set<Point>, all: [Point]) -> Bool {
-  every point: Point { touches.has(point) == (all.count_of(point) >= 2) }
+spec fn ways_around(ring: [Point]) -> [Way] {
+  last = ring.size - 1
+  range_list(0, ring.size).map(at => {
+    Way {
+      before: ring[if at == 0 { last } else { at - 1 }],
+      vertex: ring[at],
+      after: ring[if at == last { 0 } else { at + 1 }],
+    }
+  })
+}
+
+pub spec fn are_junctions(junctions: Set<Point>, all: [Way]) -> Bool {
+  every point: Point { junctions.has(point) == is_junction(point, all) }
+}
+
+spec fn is_junction(point: Point, all: [Way]) -> Bool {
+  any a in all {
+    any b in all {
+      a.vertex == point and b.vertex == point and not take_same_edges(a, b)
+    }
+  }
+}
+
+spec fn take_same_edges(a: Way, b: Way) -> Bool {
+  (a.before == b.before and a.after == b.after) or (a.before == b.after and a.after == b.before)
 }
 
 spec fn cover_the_same(a: Polygon, b: Polygon) -> Bool {

@@ -36,10 +36,17 @@ fn time_lots() {
   touched = points([(0, 0), (200, 0), (200, 100), (150, 100), (50, 100), (0, 100)])
   shapes = repeated([Shape("wide", [wide]), Shape("tall", [tall])], copies / 2)
   pair = [touched, tall].map(outer => List.filled(1, Polygon { outer, holes: [] }))
-  expect_fast("lots", strokes(4 * shapes.size), most_times_slower, () => {
-    rounded = snapround.round_shapes(shapes, [], spacing).shapes
-    rounded.map(shape => shape.polygons) == repeated(pair, copies / 2)
-  })
+  for kind in ["full", "lean"] {
+    expect_fast("{kind} lots", strokes(4 * shapes.size), most_times_slower, () => {
+      rounded = if kind == "lean" {
+        snapround.round_shapes_lean(shapes, [], spacing)
+      } else {
+        snapround.round_shapes(shapes, [], spacing)
+      }
+
+      rounded.shapes.map(shape => shape.polygons) == repeated(pair, copies / 2)
+    })
+  }
 }
 
 // The ends are on a small lattice, so the segments often touch, overlap, cross or nearly do.

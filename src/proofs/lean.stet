@@ -5,7 +5,7 @@
 
 part of lean
 
-proof fn polygon_is_unchanged(lean: Polygon, full: Polygon, all: [Point]) {
+proof fn polygon_is_unchanged(lean: Polygon, full: Polygon, all: [Way]) {
   require full.is_tidy(), has_lean_rings(lean, full, all)
   claim lean.is_tidy() and cover_the_same(lean, full)
 
@@ -22,7 +22,7 @@ proof fn polygon_is_unchanged(lean: Polygon, full: Polygon, all: [Point]) {
   }
 }
 
-proof fn ring_is_simple(ring: [Point], count: Int, all: [Point]) {
+proof fn ring_is_simple(ring: [Point], count: Int, all: [Way]) {
   require is_simple(ring), 1 <= count <= ring.size
 
   spec kept = kept_of(ring, count, all)
@@ -32,7 +32,7 @@ proof fn ring_is_simple(ring: [Point], count: Int, all: [Point]) {
   if count > 1 { ring_is_simple(ring, count - 1, all) }
 }
 
-proof fn ring_is_unchanged(ring: [Point], all: [Point], spot: Spot) {
+proof fn ring_is_unchanged(ring: [Point], all: [Way], spot: Spot) {
   require is_simple(ring), spot.scale > 0
   claim place_of(spot, lean_form(ring, all)) == place_of(spot, ring)
 
@@ -41,7 +41,7 @@ proof fn ring_is_unchanged(ring: [Point], all: [Point], spot: Spot) {
 }
 
 // Compares the walk along the ring's first `count` sides with that through the vertices that stay.
-proof fn walks_agree(ring: [Point], count: Int, all: [Point], spot: Spot) {
+proof fn walks_agree(ring: [Point], count: Int, all: [Way], spot: Spot) {
   require is_simple(ring), 1 <= count <= ring.size, spot.scale > 0
 
   spec kept = kept_of(ring, count, all)
