@@ -130,7 +130,8 @@ lean: (0, 0) (60, 30) (0, 40)
 
 A lean polygon covers exactly the same points as the full one, and is valid in the same ways.
 - Straight means exactly straight on the grid. A bend stays, however slight.
-- A straight vertex stays where another ring of the same shape touches it, as when a hole touches its outer ring, so that rings still touch only at vertices. Other shapes don't count, so a shape's corner may lie partway along its neighbor's side.
+- A vertex goes only if every ring through it, of any shape in the call, runs straight on along the same two edges. Otherwise each of those rings keeps it, as where a neighbor's corner meets a side, or a hole touches its outer ring. A loose segment or a leftover keeps no vertex.
+- So neighbors still share their vertices. Any two sides, of one shape or of two, either have the same two ends or meet at most at an end of both, just as those of full polygons do.
 - Holes and polygons are sorted by the vertices that remain, so their order may differ from that of the full ones.
 - The lines, leftovers, collapsed rings, collapsed shapes and failures are just those of `round_shapes`.
 
@@ -156,7 +157,7 @@ Less is proved of `round_shapes` and `round_shapes_lean`:
 
 These are claims of `round_shapes`.
 - Its `lines` are exactly what `round` gives for the loose segments and the sides, so the claims of `round` hold for them.
-- Each shape comes back in order, with its label. Its rings use, once each, just the edges that its sides run along an odd number of times. Those are edges of `lines`, so rings touch only at vertices.
+- Each shape comes back in order, with its label. Its rings use, once each, just the edges that its sides run along an odd number of times. Those are edges of `lines`, so rings touch only at vertices, even those of different shapes.
 - A ring has at least three vertices, repeats none and starts at its least. Holes and polygons are in order of their rings' first two vertices, which no two share.
 - The leftovers, the collapsed rings and the collapsed shapes are just those described above, each once and in order.
 - The call fails exactly when the spacing is below 1, or a loose segment or a shape is out of range. It reports the first of those that applies, with the first such index.
@@ -164,7 +165,7 @@ These are claims of `round_shapes`.
 
 These are claims of `round_shapes_lean`. "Full" means as `round_shapes` gives it.
 - It fails just when and as `round_shapes` does. Its lines, labels, leftovers, collapsed rings and collapsed shapes are the same, and so is the number of each shape's polygons and of their holes.
-- Each ring is the full ring, in order, without the vertices where it runs straight on. Such a vertex stays only if another ring of its shape touches it, and always does then.
+- Each ring is the full ring, in order, without the vertices where it runs straight on. Such a vertex stays only if the full rings through it, of all the shapes, don't all take the same two edges, and always does then.
 - Each polygon covers exactly the same points as the full one, counting those on its border.
 - A ring repeats no vertex and starts at its least. Holes and polygons are in order of their rings' first two vertices.
 - The call ends, and no sum or index overflows.
@@ -181,11 +182,13 @@ The depth of the recursion isn't proved, so a program that says `must not panic`
 ## What's only tested
 - That outer rings run counterclockwise and holes clockwise, that each hole is in the right polygon, that a polygon is one piece, and that a shape's polygons don't overlap.
 - That points far from a shape's sides stay inside or outside it, and that shapes gain no overlaps or gaps. tests/shape_rules.tests checks these rules and those in the line above.
-- That lean rings keep three vertices or more, run the same way and touch only at vertices, and that no two share their first two vertices. tests/lean_rules.tests checks that lean polygons are valid.
+- That lean rings keep three vertices or more and run the same way, and that no two of a shape's share their first two vertices. Also that any two lean sides on the map have the same ends, or meet at most at an end of both. tests/lean_rules.tests checks that, and that lean polygons are valid.
 - That `round_shapes` and `round_shapes_lean` never panic.
 - The wording of the failures' messages.
-- Speed. test/large.sh rounds the drawings in the first table below at full size, and fails if they take five minutes. test/large_shapes.sh fails if a map in the second takes over three times as long as its sides alone. test/large_lean.sh fails if lean polygons take over half as long again as full ones. test/parallels.stet checks that lines which lie side by side stay fast at many slopes and lengths. Memory was only measured by hand.
-- That there's enough stack. The trees recurse, and a test builds one about as deep as an Int's width allows.
+- That a program which imports the package can be released. slow/release.sh releases the three examples above, and a program for each function, in new projects. It takes two minutes and `stet test` doesn't run it, so run it after changing a claim.
+- Speed. test/large.sh rounds the drawings in the first table below at full size, and fails if they take five minutes. test/large_shapes.sh fails if a map in the second takes over three times as long as its sides alone. test/large_lean.sh fails if lean polygons take over half as long again as full ones. test/parallels.stet checks that lines which lie side by side stay fast at many slopes and lengths, and test/families.stet, test/repeats.stet and test/far_off.stet do the same for chevrons and nested outlines, for repeats, and for far-off segments.
+- Memory. tests/memory.tests checks that far-off segments add at most half to the bytes allocated. Peaks were only measured by hand.
+- That there's enough stack. The trees recurse, up to 384 levels, and a test builds one of 249.
 
 The tests also compare the whole result of each call with a slow model in exact fractions.
 
@@ -200,8 +203,12 @@ For most drawings, the time grows with the number of segments, the pairs that cr
 | Long lines in a tangle | 3,000 | 1,100,000 | 1.4 s |
 | Lines that all cross at one point | 10,000 | 20,000 | 5 s |
 
-The whole run peaks at 1.2 GB. Some drawings cost more than their results suggest:
-- Every pair that crosses is looked at, as in the last row, however coarse the grid. A tangle of 40,000 lines within one square takes 40 s, though they all collapse.
+The whole run peaks at 0.5 GB, and a few far-off segments add little to a drawing's time or memory.
+
+A few families of parallel lines that don't cross are fast too. 80,000 stacked chevrons take about 1 s, and 80,000 nested triangles about 2 s. With uneven ends, such drawings can take up to five times as long. Repeats are cheap: 80,000 copies of two segments take 0.05 s.
+
+Some drawings cost more than their results suggest:
+- Every pair of different segments that cross is looked at, as in the last row, however coarse the grid. A tangle of 40,000 lines within one square takes 40 s, though they all collapse.
 - Long, crowded lines that aren't parallel can be slow even if none cross. 200,000 spokes that start and end at uneven distances from their hub take 25 s. At worst, each segment is compared with every other, and with every hot square.
 - Each edge has its own copy of its segments' labels. 500,000 edges with labels of 2,000 bytes take 1 GB, so keep labels short, and look up anything longer by `index`.
 - Crossings of segments that span more than 2^40 units use big integers, which are slower.
@@ -214,4 +221,4 @@ Making polygons adds little to that. bench/shapes.stet measured these:
 | One shape with 100,000 holes | 2.1 s | 1.7 s |
 | One shape of 100,000 islands, each with a hole | 4.1 s | 3.8 s |
 
-Lean polygons add at most about a tenth to those times. The same goes for 5,000 traced lots, whose 400,000 vertices come down to 20,000.
+Lean polygons add at most about a seventh to those times. The same goes for 5,000 traced lots, whose 400,000 vertices come down to 20,000.
