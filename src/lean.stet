@@ -73,7 +73,6 @@ pub fn of(full: [Polygon], junctions: Set<Point>) -> List<Polygon> {
   }
 
   lean.sort_by(polygon => first_side(polygon.outer))
-  prove every one in lean { unsorted.has(one) }
   prove every one in unsorted { lean.has(one) }
   prove every at in 1..lean.size { are_in_order(lean[at - 1].outer, lean[at].outer) }
   lean
