@@ -1,4 +1,5 @@
-// Helps the scripts here to time a drawing against an easy one, which is fair on a slow machine.
+// Helps scripts and benchmarks to time a drawing against an easy one, which is fair on a slow
+// machine.
 
 import snapround { Point, Segment }
 

@@ -2,7 +2,7 @@
 
 import random
 import snapround { Point, Polygon, Segment, Shape }
-import ./timing { expect_fast, points, segment, spacing, strokes }
+import ../test/timing { expect_fast, points, segment, spacing, strokes }
 
 // These drawings take up to ten times as long. Trying every pair takes hundreds of times as long.
 const most_times_slower = 25
