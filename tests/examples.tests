@@ -19,6 +19,22 @@ test "segments that cross share a vertex" {
     == [[Point(0, 0), Point(20, 20), Point(40, 40)], [Point(40, 0), Point(20, 20), Point(0, 40)]]
 }
 
+test "a crossing at a square's corner is in the square above it and to its right" {
+  drawing = [segment("a", -30, -30, 20, 20), segment("b", -30, 20, 20, -30)]
+  expect snapround.round(drawing, 10).paths == [
+    [Point(-30, -30), Point(0, 0), Point(20, 20)],
+    [Point(-30, 20), Point(0, 0), Point(20, -30)],
+  ]
+}
+
+test "rounding a result again can bend a line further" {
+  once = snapround.round([segment("road", 0, 4, 100, 14), segment("wall", 20, 0, 20, -50)], 10)
+  expect once.paths == [[Point(0, 0), Point(100, 10)], [Point(20, 0), Point(20, -50)]]
+
+  twice = snapround.round(once.paths.map(path => Segment("again", path[0], path[1])), 10)
+  expect twice.paths == [[Point(0, 0), Point(20, 0), Point(100, 10)], once.paths[1]]
+}
+
 test "a steep segment visits each column's squares in its own direction" {
   drawing = [segment("a", 2, 40, 8, 0), segment("b", 0, 30, 10, 10)]
   expect snapround.round(drawing, 10).paths[0]
@@ -32,6 +48,24 @@ test "segments that fall together share an edge, which says which way each runs"
   expect snapround.round(drawing, 10).edges == [
     Edge { from: Point(0, 0), to: Point(20, 0), originals: [first, second] },
     Edge { from: Point(20, 0), to: Point(40, 0), originals: [second] },
+  ]
+}
+
+test "copies in both directions are all listed, on each side of a crossing" {
+  out = segment("out", 0, 0, 40, 40)
+  drawing = [out, segment("across", 0, 40, 40, 0), segment("back", 40, 40, 0, 0), out]
+  copies: List<Original> = [
+    Original { index: 0, label: "out", is_reversed: false },
+    Original { index: 2, label: "back", is_reversed: true },
+    Original { index: 3, label: "out", is_reversed: false },
+  ]
+
+  across = Original { index: 1, label: "across", is_reversed: false }
+  expect snapround.round(drawing, 10).edges == [
+    Edge { from: Point(0, 0), to: Point(20, 20), originals: copies },
+    Edge { from: Point(20, 20), to: Point(40, 40), originals: copies },
+    Edge { from: Point(0, 40), to: Point(20, 20), originals: [across] },
+    Edge { from: Point(20, 20), to: Point(40, 0), originals: [across] },
   ]
 }
 

@@ -1,7 +1,8 @@
 // Lean polygons that are small enough to work out by hand.
 
 import snapround {
-  CollapsedShape, Point, Polygon, RoundedShape, Segment, round_shapes, round_shapes_lean,
+  Collapsed, CollapsedShape, Point, Polygon, Rounded, RoundedShape, RoundedShapes, Segment, Shape,
+  round_shapes, round_shapes_lean,
 }
 import ./drawings { points, shape }
 import ./shape_examples { intact, leftover, polygon, square }
@@ -196,4 +197,70 @@ test "a ring loses the vertex where a leftover meets it" {
   lot = intact("spiked", [polygon(square(0, 40))])
   expect round_shapes_lean([spiked], [], 10).shapes
     == [RoundedShape { ..lot, leftovers: [leftover(40, 20, 70, 20)] }]
+}
+
+test "a lean hole keeps the vertices where the two shapes that fill it meet" {
+  house = shape("house", [square(0, 80), [(20, 20), (60, 20), (60, 40), (60, 60), (20, 60)]])
+  west: List<(Int, Int)> = [(20, 20), (40, 20), (40, 60), (20, 60)]
+  east: List<(Int, Int)> = [(40, 20), (60, 20), (60, 60), (40, 60)]
+  shapes = [house, shape("west", [west]), shape("east", [east])]
+
+  lean = round_shapes_lean(shapes, [], 10)
+  hole: List<(Int, Int)> = [(20, 20), (20, 60), (40, 60), (60, 60), (60, 20), (40, 20)]
+  expect lean.shapes == [
+    intact("house", [polygon(square(0, 80), [hole])]),
+    intact("west", [polygon(west)]),
+    intact("east", [polygon(east)]),
+  ]
+
+  full = round_shapes(shapes, [], 10)
+  expect full.shapes == [
+    intact("house", [polygon(square(0, 80), [hole[..4] + [(60, 40)] + hole[4..]])]),
+    intact("west", [polygon(west)]),
+    intact("east", [polygon(east[..2] + [(60, 40)] + east[2..])]),
+  ]
+
+  expect lean.collapsed.is_empty() and full.collapsed.is_empty()
+}
+
+// The test runs once with each call.
+fn round_full_or_lean(shapes: [Shape], loose: [Segment]) -> RoundedShapes {
+  is_lean = each(false, true)
+  if is_lean { round_shapes_lean(shapes, loose, 10) } else { round_shapes(shapes, loose, 10) }
+}
+
+test "a shape that vanishes still bends its neighbor, full or lean" {
+  lot = shape("lot", [[(0, 0), (100, 10), (100, 50), (0, 50)]])
+  rounded = round_full_or_lean([lot, shape("speck", [[(18, 1), (22, 1), (20, -3)]])], [])
+  expect rounded.shapes == [
+    intact("lot", [polygon([(0, 0), (20, 0), (100, 10), (100, 50), (0, 50)])]),
+    RoundedShape { ..intact("speck", []), collapsed_rings: [0] },
+  ]
+
+  expect rounded.collapsed == [CollapsedShape { index: 1, label: "speck" }]
+  expect rounded.lines.collapsed
+    == [4, 5, 6].map(index => Collapsed { index, label: "speck", at: Point(20, 0) })
+}
+
+test "a corner partway along a neighbor's sloping side stays on their border, full or lean" {
+  north = shape("north", [[(0, 0), (100, 10), (0, 50)]])
+  south = shape("south", [[(30, 3), (100, 10), (100, -50), (30, -50)]])
+  rounded = round_full_or_lean([north, south], [])
+  expect rounded.shapes == [
+    intact("north", [polygon([(0, 0), (30, 0), (100, 10), (0, 50)])]),
+    intact("south", [polygon([(30, -50), (100, -50), (100, 10), (30, 0)])]),
+  ]
+
+  expect rounded.collapsed.is_empty()
+}
+
+test "a map with no shapes and no segments stays empty, full or lean" {
+  lines = Rounded { edges: [], collapsed: [], paths: [] }
+  expect round_full_or_lean([], []) == RoundedShapes { lines, shapes: [], collapsed: [] }
+}
+
+test "a map with no shapes still rounds its loose segment, full or lean" {
+  rounded = round_full_or_lean([], [Segment("road", Point(1, 2), Point(41, 2))])
+  expect rounded.shapes.is_empty() and rounded.collapsed.is_empty()
+  expect rounded.lines.edges.map(edge => (edge.from, edge.to)) == [(Point(0, 0), Point(40, 0))]
 }
