@@ -2,13 +2,14 @@
 
 import random
 import snapround { Edge, Original, Point, Polygon, Segment, Shape }
-import ./timing { expect_fast, points, segment, spacing, strokes }
+import ./drawings { points, segment, spacing }
+import ./timing { expect_fast_against_lattice }
 
 const copies = 80_000
 
 // These drawings take less time than the strokes. Trying every pair takes hundreds of times as
 // long.
-const most_times_slower = 5
+const most_times_slower = 5.0
 
 fn repeated<T: Copy>(items: [T], times: Size) -> List<T> {
   List.filled_by(items.size * times, at => items[at % items.size])
@@ -25,9 +26,13 @@ fn edge(x1: Int, y1: Int, x2: Int, y2: Int, which: Int) -> Edge {
 
 fn time_pair(name: Str, pair: [Segment], edges: [Edge]) {
   segments = repeated(pair, copies)
-  expect_fast(name, strokes(segments.size), most_times_slower, () => {
-    snapround.round(segments, spacing).edges == edges
-  })
+  expect_fast_against_lattice(
+    name,
+    most_times_slower,
+    segments.size,
+    () => snapround.round(segments, spacing),
+    rounded => rounded.edges == edges,
+  )
 }
 
 fn time_lots() {
@@ -37,15 +42,17 @@ fn time_lots() {
   shapes = repeated([Shape("wide", [wide]), Shape("tall", [tall])], copies / 2)
   pair = [touched, tall].map(outer => List.filled(1, Polygon { outer, holes: [] }))
   for kind in ["full", "lean"] {
-    expect_fast("{kind} lots", strokes(4 * shapes.size), most_times_slower, () => {
-      rounded = if kind == "lean" {
+    expect_fast_against_lattice(
+      "{kind} lots",
+      most_times_slower,
+      4 * shapes.size,
+      () => if kind == "lean" {
         snapround.round_shapes_lean(shapes, [], spacing)
       } else {
         snapround.round_shapes(shapes, [], spacing)
-      }
-
-      rounded.shapes.map(shape => shape.polygons) == repeated(pair, copies / 2)
-    })
+      },
+      rounded => rounded.shapes.map(shape => shape.polygons) == repeated(pair, copies / 2),
+    )
   }
 }
 
@@ -65,9 +72,13 @@ fn time_any_drawing(seed: Int) {
     expected.push(if is_turned { paths[at].reversed() } else { paths[at] })
   }
 
-  expect_fast("drawing {seed}", strokes(copies), most_times_slower, () => {
-    snapround.round(trips, spacing).paths == expected
-  })
+  expect_fast_against_lattice(
+    "drawing {seed}",
+    most_times_slower,
+    copies,
+    () => snapround.round(trips, spacing),
+    rounded => rounded.paths == expected,
+  )
 }
 
 fn main() {

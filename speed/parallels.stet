@@ -4,13 +4,14 @@
 // drawing's time with that of as many short lines, which makes it fair on a slow machine.
 
 import random
-import snapround { Point, Segment }
+import snapround { Point, Rounded, Segment }
+import ./drawings { spacing }
+import ./timing { expect_fast }
 
 const count = 40_000
-const spacing = 10
 
 // These drawings take up to three times as long. Trying every pair takes hundreds of times as long.
-const most_times_slower = 25
+const most_times_slower = 25.0
 
 // Rows of lines that run along `step`. A row has `dashes` lines, each within its own `length`
 // steps. An end may be up to `wobble` steps to one side of its row.
@@ -27,13 +28,6 @@ fn Field.draw(self, edit rng: random.Rng) -> List<Segment> {
     to = @point(along + rng.below(@length), across + rng.between(0, @wobble))
     Segment("line", from, to)
   })
-}
-
-fn time_to_round(segments: [Segment], grid_spacing: Int) -> Duration {
-  start = Clock.monotonic()
-  paths = snapround.round(segments, grid_spacing).paths
-  if paths.any(path => path.size > 2) { panic("none of these lines should be bent") }
-  Clock.monotonic() - start
 }
 
 // Returns each field with the spacing to round it to.
@@ -53,15 +47,20 @@ fn fields(edit rng: random.Rng) -> List<(Field, Int)> {
   all
 }
 
-fn main() -> u8 {
+fn bends_no_line(rounded: Rounded) -> Bool { rounded.paths.all(path => path.size <= 2) }
+
+fn main() {
   var rng = random.new(1)
   short = Field { step: Point(1, 0), length: 100, dashes: count.isqrt(), wobble: 0, row_gap: 200 }
-  usual = time_to_round(short.draw(edit rng), spacing)
+  short_lines = short.draw(edit rng)
   for (field, grid_spacing) in fields(edit rng) {
-    elapsed = time_to_round(field.draw(edit rng), grid_spacing)
-    Console.print("{field}: {elapsed.ms()} ms, against {usual.ms()} ms for short lines")
-    if elapsed > usual * most_times_slower { return 1 }
+    lines = field.draw(edit rng)
+    expect_fast(
+      "{field}",
+      most_times_slower,
+      () => snapround.round(short_lines, spacing),
+      () => snapround.round(lines, grid_spacing),
+      (easy, rounded) => bends_no_line(easy) and bends_no_line(rounded),
+    )
   }
-
-  0
 }

@@ -2,10 +2,11 @@
 
 import random
 import snapround { Point, Polygon, Segment, Shape }
-import ../test/timing { expect_fast, points, segment, spacing, strokes }
+import ./drawings { points, segment, spacing }
+import ./timing { expect_fast_against_lattice }
 
 // These drawings take up to ten times as long. Trying every pair takes hundreds of times as long.
-const most_times_slower = 25
+const most_times_slower = 25.0
 
 // The number of lines in a drawing that's drawn at random.
 const drawn_lines = 60_000
@@ -22,10 +23,13 @@ fn time_chevrons(name: Str, rise: Int) {
     }
   })
 
-  expect_fast(name, strokes(arms.size), most_times_slower, () => {
-    rounded = snapround.round(arms, spacing)
-    rounded.edges.size == arms.size and rounded.paths == arms.map(ends)
-  })
+  expect_fast_against_lattice(
+    name,
+    most_times_slower,
+    arms.size,
+    () => snapround.round(arms, spacing),
+    rounded => rounded.edges.size == arms.size and rounded.paths == arms.map(ends),
+  )
 }
 
 fn ends(line: Segment) -> List<Point> { [line.from, line.to] }
@@ -35,9 +39,13 @@ fn time_outlines(name: Str, corners: [(Int, Int)], count: Size) {
   rings = List.filled_by(count, at => points(corners.map(((x, y)) => (x * (at + 1), y * (at + 1)))))
   shapes = rings.map(ring => Shape("outline", [ring]))
   expected = rings.map(outer => List.filled(1, Polygon { outer, holes: [] }))
-  expect_fast(name, strokes(count * corners.size), most_times_slower, () => {
-    snapround.round_shapes(shapes, [], spacing).shapes.map(shape => shape.polygons) == expected
-  })
+  expect_fast_against_lattice(
+    name,
+    most_times_slower,
+    count * corners.size,
+    () => snapround.round_shapes(shapes, [], spacing),
+    rounded => rounded.shapes.map(shape => shape.polygons) == expected,
+  )
 }
 
 // A line that takes `length` steps from its start.
@@ -108,9 +116,13 @@ fn time_runs(name: Str, runs: [Run], trim: Trim, edit rng: random.Rng) {
     if rng.below(4) == 0 { Segment("line", to, from) } else { Segment("line", from, to) }
   })
 
-  expect_fast("{name}, trimmed {trim.name}", strokes(lines.size), most_times_slower, () => {
-    snapround.round(lines, spacing).paths == lines.map(ends)
-  })
+  expect_fast_against_lattice(
+    "{name}, trimmed {trim.name}",
+    most_times_slower,
+    lines.size,
+    () => snapround.round(lines, spacing),
+    rounded => rounded.paths == lines.map(ends),
+  )
 }
 
 fn main() {
