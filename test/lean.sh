@@ -1,0 +1,2 @@
+#!/bin/sh
+exec speed/run.sh lean 600
