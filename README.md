@@ -193,7 +193,7 @@ The depth of the recursion isn't proved, so a program that says `must not panic`
 The tests also compare the whole result of each call with a slow model in exact fractions.
 
 ## Speed
-For most drawings, the time grows with the number of segments, the pairs that cross and the steps in the paths. bench/main.stet measured these on one core:
+For most drawings, the time grows with the number of segments, the pairs that cross and the steps in the paths. speed/large.stet measured these on one core:
 
 | Drawing | Segments | Edges | Time |
 |-|-:|-:|-:|
@@ -222,3 +222,13 @@ Making polygons adds little to that. speed/shapes.stet measured these:
 | One shape of 100,000 islands, each with a hole | 4.1 s | 3.8 s |
 
 Lean polygons add at most about a seventh to those times. The same goes for 5,000 traced lots, whose 400,000 vertices come down to 20,000.
+
+## Where a new check goes
+| To check | Write |
+|-|-|
+| An answer, through the public calls | A test in tests/. |
+| One private module | A test in the .tests file beside it in src/. |
+| How long something takes | A program in speed/ that calls `expect_fast`, and a one-line script in test/ that runs it. Those scripts are all that test/ holds. |
+| Something that takes over a minute | A script in slow/, which is run by hand. |
+
+`stet test --scripts` runs all but the last kind, and `stet prove` proves the claims.

@@ -46,7 +46,7 @@ pub fn expect_fast_against_lattice<Answer: Owned, E>(
 }
 
 // Returns the job's answer, and how long it took.
-fn timed<Answer: Owned, E>(job: fn() -> Answer fails E) -> (Answer, Duration) {
+pub fn timed<Answer: Owned, E>(job: fn() -> Answer fails E) -> (Answer, Duration) {
   start = Clock.monotonic()
   answer = job()
   (answer, Clock.monotonic() - start)

@@ -1,12 +1,15 @@
-// Times the package on large drawings of several kinds. Its argument is the size of the largest.
+// Rounds the drawings in README.md's table at their full size, and prints how long each takes.
+//
+// The claims would still hold if the trees ruled nothing out, but then this would take hours. It
+// takes about 35 s, so the limit in test/large.sh leaves room for a slow machine.
 
 import random
 import snapround { Point, Segment }
-
-const spacing = 10
+import ./drawings { spacing }
+import ./timing { timed }
 
 // Short strokes all over a sheet, as on a map.
-fn strokes(count: Size) -> List<Segment> { scattered(count, 100 * count.isqrt(), 100) }
+fn scattered_strokes(count: Size) -> List<Segment> { scattered(count, 100 * count.isqrt(), 100) }
 
 // Long lines, which cross each other all over the sheet.
 fn tangle(count: Size) -> List<Segment> { scattered(count, 1_000_000, 1_000_000) }
@@ -46,24 +49,18 @@ fn star(count: Size) -> List<Segment> {
   fan(count).map(ray => Segment("spoke", Point(-ray.to.x, -ray.to.y), ray.to))
 }
 
-fn time(name: Str, segments: [Segment]) {
-  start = Clock.monotonic()
-  edges = snapround.round(segments, spacing).edges.size
-  elapsed = Clock.monotonic() - start
-  Console.print("{name}: {segments.size} segments, {edges} edges, {elapsed.ms()} ms")
+fn time_drawing(name: Str, segments: [Segment], edges: Int) {
+  (rounded, elapsed) = timed(() => snapround.round(segments, spacing))
+  Console.print("{name}: {segments.size} segments, {rounded.edges.size} edges, {elapsed.ms()} ms")
+  if rounded.edges.size != edges { panic("{name}: there should be {edges} edges") }
 }
 
-fn main() -> u8 {
-  count = Size.of(Env.args().first()?.to_int() else -1) else {
-    Log.line("usage: bench COUNT")
-    return 2
-  }
-
-  time("strokes", strokes(count))
-  time("hatching", hatching(count))
-  time("ragged", ragged(count))
-  time("fan", fan(count))
-  time("tangle", tangle(3 * count.isqrt()))
-  time("star", star(10 * count.isqrt()))
-  0
+fn main() {
+  // A hatch or a ray is one edge, and a spoke is two. The other counts are from an earlier run.
+  time_drawing("scattered strokes", scattered_strokes(1_000_000), edges: 1_395_880)
+  time_drawing("hatching", hatching(1_000_000), edges: 1_000_000)
+  time_drawing("ragged", ragged(1_000_000), edges: 1_000_000)
+  time_drawing("fan", fan(1_000_000), edges: 1_000_000)
+  time_drawing("tangle", tangle(3_000), edges: 1_125_275)
+  time_drawing("star", star(10_000), edges: 20_000)
 }
