@@ -1,9 +1,10 @@
 // Finds the hot squares: those that hold an endpoint or a crossing.
 
+import ./bounds { Bounds }
 import ./geometry { Line, Point, are_crossing, crossing, spot_at }
 import ./grid { Grid }
 import ./proofs/squares
-import ./tree { Bounds, Tree }
+import ./tree { Tree }
 
 // Returns the center of each hot square, once.
 pub fn centers(grid: Grid, lines: [Line]) -> List<Point> {

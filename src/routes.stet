@@ -1,9 +1,10 @@
 // Reroutes lines through the hot squares.
 
+import ./bounds { Bounds }
 import ./geometry { Line, Point, Rect }
 import ./grid { Grid }
 import ./hot
-import ./tree { Bounds, Tree }
+import ./tree { Tree }
 
 // Returns a path for each line: the centers of the hot squares that it passes, in order.
 pub fn paths(grid: Grid, lines: [Line]) -> List<List<Point>> {

@@ -1,7 +1,6 @@
 // A tree of lines, for finding a few of them without looking at them all.
 //
-// It's a k-d tree on the four coordinates of a line's ends. Bounding the two ends separately keeps
-// long diagonals apart, where one box around each would overlap all the others.
+// It's a k-d tree on the four coordinates of a line's ends.
 //
 // That isn't enough for lines that lie side by side with uneven ends, since a search along them
 // would enter both parts of nearly every cut. Nor is it where two families of lines meet, as in
@@ -10,7 +9,8 @@
 
 import random
 import ./band as bands { Band, Heading }
-import ./geometry { Line, Point, Rect }
+import ./bounds { Axis, Bounds }
+import ./geometry { Line }
 
 const leaf_size = 16
 
@@ -30,12 +30,6 @@ const max_bands = 3
 // The most cuts on the way to a leaf that are chosen by a sample. Most of them leave no part with
 // over three quarters of the lines, so this is plenty.
 const max_sampled_cuts = 128
-
-// What's true of each line in a part of the tree.
-pub data Bounds { starts: Rect, ends: Rect, least_extent: i128, bands: List<Band> }
-
-// A rectangle that holds the whole of each line.
-pub fn Bounds.rect(self) -> Rect { @starts.joined(@ends) }
 
 // A leaf has only lines, and a branch has only children.
 pub type Tree {
@@ -111,7 +105,7 @@ fn guided_bounds(lines: [Line], guides: [Line], enters: pure fn(Line, Bounds) ->
   claim every line in lines { result.holds(line) }
   claim every axis: Axis { result.is_tight(axis, lines) }
 
-  var bounds = bounds_of(lines, [])
+  var bounds = Bounds.around(lines, [])
   width = bounds.width(bounds.widest_axis())
   longest = lines.first_items(few).max_by(line => line.extent())
   if longest is some(own) and 2 * own.extent() > width {
@@ -238,78 +232,12 @@ fn Cut.entries(
   guides: [Line],
   enters: pure fn(Line, Bounds) -> Bool,
 ) -> Int {
-  lower = bounds_of(lines.filter(line => @is_lower(line)), headings)
-  upper = bounds_of(lines.filter(line => not @is_lower(line)), headings)
+  lower = Bounds.around(lines.filter(line => @is_lower(line)), headings)
+  upper = Bounds.around(lines.filter(line => not @is_lower(line)), headings)
   guides.count(guide => enters(guide, lower)) + guides.count(guide => enters(guide, upper))
 }
 
-fn bounds_of(lines: [Line], headings: [Heading]) -> Bounds {
-  claim every line in lines { result.holds(line) }
-  claim every axis: Axis { result.is_tight(axis, lines) }
-
-  // This holds no point, and joining it to a rectangle changes nothing.
-  nowhere = Rect {
-    low: Point(Int.max_value(), Int.max_value()),
-    high: Point(Int.min_value(), Int.min_value()),
-  }
-
-  var starts = nowhere, ends = nowhere, least_extent = i128.max_value()
-  for line in lines {
-    starts = starts.joined(Rect.at(line.from))
-    ends = ends.joined(Rect.at(line.to))
-    least_extent = min(least_extent, line.extent())
-  }
-
-  Bounds { starts, ends, least_extent, bands: headings.map(heading => Band.around(lines, heading)) }
-}
-
-type Axis = from_x | from_y | to_x | to_y
-
-fn Axis.of(self, line: Line) -> Int {
-  match self {
-    :from_x => line.from.x
-    :from_y => line.from.y
-    :to_x => line.to.x
-    :to_y => line.to.y
-  }
-}
-
-fn Bounds.range(self, axis: Axis) -> (Int, Int) {
-  (
-    axis.of(Line { from: @starts.low, to: @ends.low }),
-    axis.of(Line { from: @starts.high, to: @ends.high }),
-  )
-}
-
-fn Bounds.width(self, axis: Axis) -> i128 {
-  (low, high) = @range(axis)
-  i128(high) - low
-}
-
-fn Bounds.widest_axis(self) -> Axis {
-  var widest = Axis.from_x
-  for axis in Axis.all {
-    if @width(axis) > @width(widest) { widest = axis }
-  }
-
-  widest
-}
-
 // Claims are written in the terms below.
-
-pub spec fn Bounds.holds(self, line: Line) -> Bool {
-  @starts.holds(line.from)
-    and @ends.holds(line.to)
-    and @least_extent <= line.extent()
-    and every band in @bands { band.holds(line.from) and band.holds(line.to) }
-}
-
-// Whether some line is at each end of the range, so that splitting it leaves lines on both sides.
-spec fn Bounds.is_tight(self, axis: Axis, lines: [Line]) -> Bool {
-  (low, high) = @range(axis)
-  lines.is_empty()
-    or (lines.any(line => axis.of(line) == low) and lines.any(line => axis.of(line) == high))
-}
 
 // How many times the line is in the tree.
 pub spec fn Tree.copies(self, line: Line) -> Int {

@@ -1,3 +1,4 @@
+import ./geometry { Point, Rect }
 import ./shapes { line }
 
 fn Tree.depth(self) -> Int { 1 + (@children.map(child => child.depth()).max() else 0) }
