@@ -95,8 +95,8 @@ pub fn round(segments: [Segment], spacing: Int) -> Rounded fails Problem {
   claim if succeeds { keeps_ends(segments, spacing, result.paths) }
   claim if succeeds { is_on_grid(spacing, result.paths) }
   claim if succeeds { never_strays(segments, spacing, result.paths) }
-  claim if succeeds { meet_only_at_ends(result.edges, result.paths) }
-  claim if succeeds { share_only_ends(result.edges) }
+  claim if succeeds { avoid_crossings_and_vertices(result.edges, result.paths) }
+  claim if succeeds { every_shared_spot_is_an_end(result.edges) }
   claim if succeeds {
     every edge in result.edges { starts_at_lesser_end(edge) }
   }
@@ -140,7 +140,7 @@ pub fn round(segments: [Segment], spacing: Int) -> Rounded fails Problem {
 
   edges = shared_edges(segments, paths)
   proof edges_are_planar(grid, segments, lines, paths, edges)
-  proof planar_edges_share_only_ends(segments, paths, edges)
+  proof shared_spots_are_ends(segments, paths, edges)
   Rounded { edges, collapsed: collapses(segments, paths), paths }
 }
 
@@ -255,7 +255,8 @@ spec fn never_strays(segments: [Segment], spacing: Spacing, paths: [List<Point>]
   }
 }
 
-spec fn meet_only_at_ends(edges: [Edge], paths: [List<Point>]) -> Bool {
+// Whether each edge has some length, crosses no other, and runs through no vertex of any path.
+spec fn avoid_crossings_and_vertices(edges: [Edge], paths: [List<Point>]) -> Bool {
   every edge in edges {
     edge.from != edge.to
       and (every other in edges { not are_crossing(line_of(edge), line_of(other)) })
@@ -265,9 +266,9 @@ spec fn meet_only_at_ends(edges: [Edge], paths: [List<Point>]) -> Bool {
   }
 }
 
-// Whether each spot that's on two edges is an end of both. This doesn't rely on `are_crossing`,
-// which also decides what's hot.
-spec fn share_only_ends(edges: [Edge]) -> Bool {
+// Whether each spot that's on two edges is an end of both. That also rules out two edges with the
+// same ends, and doesn't rely on `are_crossing`, which decides what's hot.
+spec fn every_shared_spot_is_an_end(edges: [Edge]) -> Bool {
   every i, edge in edges {
     every j, other in edges {
       if i != j {
@@ -314,19 +315,20 @@ spec fn takes_step(
   0 <= original.index < min(segments.size, paths.size)
     and original.label == segments[original.index].label
     and any at in 1..paths[original.index].size {
-      is_step(original, from, to, paths[original.index][at - 1], paths[original.index][at])
+      matches_step(original, from, to, paths[original.index][at - 1], paths[original.index][at])
     }
 }
 
 spec fn lists(edges: [Edge], index: Int, start: Point, end: Point) -> Bool {
   any edge in edges {
     any original in edge.originals {
-      original.index == index and is_step(original, edge.from, edge.to, start, end)
+      original.index == index and matches_step(original, edge.from, edge.to, start, end)
     }
   }
 }
 
-spec fn is_step(original: Original, from: Point, to: Point, start: Point, end: Point) -> Bool {
+// Whether the original, on the edge between `from` and `to`, goes from `start` to `end`.
+spec fn matches_step(original: Original, from: Point, to: Point, start: Point, end: Point) -> Bool {
   if original.is_reversed { start == to and end == from } else { start == from and end == to }
 }
 

@@ -1,4 +1,4 @@
-import ./shapes { line }
+import ./line_helpers { line }
 
 // The points where x - y is from 0 to 20.
 fn diagonal() -> Band {

@@ -1,5 +1,5 @@
 import random
-import ./shapes { line, point }
+import ./line_helpers { line, point }
 
 test "a vertex's neighbors are the nearest level edges, in blocks of any size" (seed: Int) {
   // Each edge has a row of its own, and the row is its id.

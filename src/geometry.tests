@@ -1,4 +1,4 @@
-import ./shapes { line, point }
+import ./line_helpers { line, point }
 
 test "a point is to the left, to the right or in line" {
   rising = line(0, 0, 4, 2)

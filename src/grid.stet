@@ -94,20 +94,20 @@ pub fn Grid.passes(self, line: Line, centers: Rect) -> Bool {
 
   if not x.happens() or not y.happens() { return false }
 
-  // A line that doesn't move along one axis is in that band all the way.
+  // A line that doesn't move along one axis is in that span all the way.
   if x.length == 0 or y.length == 0 { return true }
   x.starts_before_end_of(y) and y.starts_before_end_of(x)
 }
 
-// How a line goes through a band of columns or of rows. The numbers are distances along that axis,
-// from the start of the line and in its direction. A line that's rising is already in the band at
+// How a line goes through a span of columns or of rows. The numbers are distances along that axis,
+// from the start of the line and in its direction. A line that's rising is already in the span at
 // `enter` and out at `leave`. One that's falling is still out at `enter`, and still in at `leave`.
 type Passage { enter: i128, leave: i128, length: i128, is_rising: Bool }
 
 fn Grid.passage(self, from: Int, to: Int, low: Int, high: Int) -> Passage {
   claim result.is_proper() and if low <= high { result.enter < result.leave }
   claim every t: Fraction {
-    result.includes(t) == @band_holds(low, high, from * t.bottom + (to - from) * t.top, t.bottom)
+    result.includes(t) == @span_holds(low, high, from * t.bottom + (to - from) * t.top, t.bottom)
   }
 
   low_side = 2 * (i128(low) - from) - @spacing
@@ -120,12 +120,12 @@ fn Grid.passage(self, from: Int, to: Int, low: Int, high: Int) -> Passage {
   }
 }
 
-// Whether the line is in the band somewhere between its two ends.
+// Whether the line is in the span somewhere between its two ends.
 fn Passage.happens(self) -> Bool {
   if @is_rising { @enter <= @length and @leave > 0 } else { @enter < @length and @leave >= 0 }
 }
 
-// Whether the line is in this band before it's out of the other.
+// Whether the line is in this span before it's out of the other.
 fn Passage.starts_before_end_of(self, other: Passage) -> Bool {
   claim result == @starts_in_time_for(other)
 
@@ -141,11 +141,13 @@ pub spec fn Grid.has(self, point: Point) -> Bool {
 
 // Whether the spot is in the block of squares that are centered in `centers`.
 pub spec fn Grid.covers(self, centers: Rect, spot: Spot) -> Bool {
-  @band_holds(centers.low.x, centers.high.x, spot.x, spot.scale)
-    and @band_holds(centers.low.y, centers.high.y, spot.y, spot.scale)
+  @span_holds(centers.low.x, centers.high.x, spot.x, spot.scale)
+    and @span_holds(centers.low.y, centers.high.y, spot.y, spot.scale)
 }
 
-pub spec fn Grid.band_holds(self, low: Int, high: Int, value: Int, scale: Int) -> Bool {
+// Whether `value / scale` is in the span of columns, or of rows, that are centered from `low` to
+// `high`.
+pub spec fn Grid.span_holds(self, low: Int, high: Int, value: Int, scale: Int) -> Bool {
   (2 * low - @spacing) * scale <= 2 * value < (2 * high + @spacing) * scale
 }
 

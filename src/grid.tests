@@ -1,4 +1,4 @@
-import ./shapes { line, point }
+import ./line_helpers { line, point }
 
 const tens = Grid { spacing: 10 }
 

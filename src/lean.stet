@@ -57,7 +57,7 @@ fn Way.turned(self) -> Way { Way { before: @after, vertex: @vertex, after: @befo
 
 // Returns the lean form of all of one shape's polygons, sorted by the vertices that remain.
 pub fn of(full: [Polygon], junctions: Set<Point>) -> List<Polygon> {
-  proved require every polygon in full { polygon.is_tidy() }
+  proved require every polygon in full { polygon.has_simple_rings_in_order() }
   claim every all: [Way] {
     if are_junctions(junctions, all) { are_lean_forms(result, full, all) }
   }
@@ -125,7 +125,9 @@ pub spec fn are_lean_forms(lean: [Polygon], full: [Polygon], all: [Way]) -> Bool
 spec fn is_lean_form(lean: Polygon, full: Polygon, all: [Way]) -> Bool {
   opaque
 
-  has_lean_rings(lean, full, all) and lean.is_tidy() and cover_the_same(lean, full)
+  has_lean_rings(lean, full, all)
+    and lean.has_simple_rings_in_order()
+    and cover_the_same(lean, full)
 }
 
 spec fn has_lean_rings(lean: Polygon, full: Polygon, all: [Way]) -> Bool {

@@ -1,4 +1,4 @@
-import ./shapes { around }
+import ./line_helpers { around }
 
 // Each piece's border is given as it should come back, with the piece on its left.
 fn expect_pieces(pieces: [List<Line>]) {

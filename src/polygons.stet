@@ -21,7 +21,7 @@ pub fn enclosed_by(edges: [Line]) -> List<Polygon> {
   var polygons = List<Polygon>()
   borders = pieces.borders(edges)
   for at, border in borders {
-    invariant every polygon in polygons { polygon.is_tidy() }
+    invariant every polygon in polygons { polygon.has_simple_rings_in_order() }
     invariant every edge: Line {
       uses_in_polygons(polygons, edge) == borders[..at].sum(done => uses(done, edge))
     }
@@ -34,15 +34,15 @@ pub fn enclosed_by(edges: [Line]) -> List<Polygon> {
     uses_are_copies(edges, edge)
   }
 
-  prove every polygon in polygons { polygon.has_full_rings() } by {
-    rings_are_full(edges, polygons, polygon)
+  prove every polygon in polygons { polygon.has_three_vertices_per_ring() } by {
+    rings_have_three_vertices(edges, polygons, polygon)
   }
 
   polygons
 }
 
 fn polygon_of(border: [Line]) -> Polygon {
-  claim result.is_tidy()
+  claim result.has_simple_rings_in_order()
   claim every edge: Line { result.uses(edge) == uses(border, edge) }
 
   var all = rings.along(border)
@@ -71,21 +71,26 @@ spec fn Polygon.uses(self, edge: Line) -> Int {
 }
 
 pub spec fn are_well_formed(polygons: [Polygon]) -> Bool {
-  (every polygon in polygons { polygon.is_tidy() and polygon.has_full_rings() })
-    and every at in 1..polygons.size { are_in_order(polygons[at - 1].outer, polygons[at].outer) }
+  (every polygon in polygons {
+    polygon.has_simple_rings_in_order() and polygon.has_three_vertices_per_ring()
+  }) and every at in 1..polygons.size { are_in_order(polygons[at - 1].outer, polygons[at].outer) }
 }
 
-pub spec fn Polygon.is_tidy(self) -> Bool {
+// Whether each ring starts at its least vertex and repeats none, and the holes are sorted.
+pub spec fn Polygon.has_simple_rings_in_order(self) -> Bool {
   is_simple(@outer)
     and (every hole in @holes { is_simple(hole) })
     and every at in 1..@holes.size { are_in_order(@holes[at - 1], @holes[at]) }
 }
+
+// Polygon is public, so its users' claims may still call that by its old name.
+pub spec fn Polygon.is_tidy(self) -> Bool { @has_simple_rings_in_order() }
 
 pub spec fn are_in_order(a: [Point], b: [Point]) -> Bool {
   if a.size < 2 or b.size < 2 { return true }
   a[0].is_before(b[0]) or (a[0] == b[0] and not b[1].is_before(a[1]))
 }
 
-spec fn Polygon.has_full_rings(self) -> Bool {
+spec fn Polygon.has_three_vertices_per_ring(self) -> Bool {
   @outer.size >= 3 and every hole in @holes { hole.size >= 3 }
 }

@@ -1,5 +1,5 @@
 import random
-import ./shapes { around, point }
+import ./line_helpers { around, point }
 
 test "a ring starts at its least vertex, and keeps those where it runs straight on" {
   expect along(around([(4, 4), (0, 4), (0, 2), (0, 0), (4, 0)]))

@@ -1,5 +1,5 @@
 import random
-import ./shapes { line }
+import ./line_helpers { line }
 
 // The same job with no tree, which tries every pair.
 fn plain_paths(grid: Grid, lines: [Line]) -> List<List<Point>> {

@@ -1,5 +1,5 @@
 import ./geometry { Point, Rect }
-import ./shapes { line }
+import ./line_helpers { line }
 
 fn Tree.depth(self) -> Int { 1 + (@children.map(child => child.depth()).max() else 0) }
 

@@ -23,7 +23,7 @@ proof fn edges_are_planar(
   edges: [Edge],
 ) {
   require are_routed(grid, lines, paths), lists_only_steps(segments, paths, edges)
-  claim meet_only_at_ends(edges, paths)
+  claim avoid_crossings_and_vertices(edges, paths)
 
   prove every edge in edges { is_step_either_way(grid, lines, line_of(edge)) } by {
     edge_is_a_step(grid, segments, lines, paths, edge, edge.originals[0])
@@ -107,9 +107,9 @@ proof fn piece_avoids_center(grid: Grid, lines: [Line], piece: Line, center: Poi
   }
 }
 
-proof fn planar_edges_share_only_ends(segments: [Segment], paths: [List<Point>], edges: [Edge]) {
-  require are_steps_of(segments, paths, edges), meet_only_at_ends(edges, paths)
-  claim share_only_ends(edges)
+proof fn shared_spots_are_ends(segments: [Segment], paths: [List<Point>], edges: [Edge]) {
+  require are_steps_of(segments, paths, edges), avoid_crossings_and_vertices(edges, paths)
+  claim every_shared_spot_is_an_end(edges)
 
   prove every i, edge in edges {
     every j, other in edges {

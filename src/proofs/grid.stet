@@ -1,6 +1,6 @@
 part of grid
 
-// Whether the line is in the band when it's `t` of the way along.
+// Whether the line is in the span when it's `t` of the way along.
 spec fn Passage.includes(self, t: Fraction) -> Bool { @has_begun(t) and @is_unfinished(t) }
 
 spec fn Passage.has_begun(self, t: Fraction) -> Bool {

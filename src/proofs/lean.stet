@@ -6,8 +6,8 @@
 part of lean
 
 proof fn polygon_is_unchanged(lean: Polygon, full: Polygon, all: [Way]) {
-  require full.is_tidy(), has_lean_rings(lean, full, all)
-  claim lean.is_tidy() and cover_the_same(lean, full)
+  require full.has_simple_rings_in_order(), has_lean_rings(lean, full, all)
+  claim lean.has_simple_rings_in_order() and cover_the_same(lean, full)
 
   ring_is_simple(full.outer, full.outer.size, all)
   prove every hole in full.holes { is_simple(lean_form(hole, all)) } by {

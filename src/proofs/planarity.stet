@@ -171,11 +171,11 @@ proof fn keeps_its_side(
   steps.stretch_follows_step(grid, stretch, part)
   steps.passes_only_ends(grid, lines, stretch, part, center)
   (bent, straight) = (stretch.step.at(part), stretch.at(part))
-  outside_band(grid, bent.x, straight.x, center.x, spot.x, stretch.scale, part.bottom)
-  outside_band(grid, bent.y, straight.y, center.y, spot.y, stretch.scale, part.bottom)
+  outside_span(grid, bent.x, straight.x, center.x, spot.x, stretch.scale, part.bottom)
+  outside_span(grid, bent.y, straight.y, center.y, spot.y, stretch.scale, part.bottom)
 }
 
-proof fn outside_band(
+proof fn outside_span(
   grid: Grid,
   bent: Int,
   straight: Int,
@@ -185,8 +185,8 @@ proof fn outside_band(
   whole: Int,
 ) {
   require scale > 0, whole > 0, is_around(grid, bent, straight, scale, whole)
-  require grid.band_holds(center, center, inside, scale)
-  claim grid.band_holds(center, center, straight, scale * whole)
+  require grid.span_holds(center, center, inside, scale)
+  claim grid.span_holds(center, center, straight, scale * whole)
     or have_same_sign(bent - center * whole, straight - inside * whole)
 }
 
@@ -267,8 +267,8 @@ proof fn same_time_same_square(grid: Grid, line: Line, t: Fraction, u: Fraction,
   prove line.at(t).x * u.bottom == line.at(u).x * t.bottom
     and line.at(t).y * u.bottom == line.at(u).y * t.bottom
 
-  steps.rescaling_keeps_band(grid, center.x, line.at(t).x, t.bottom, u.bottom)
-  steps.rescaling_keeps_band(grid, center.y, line.at(t).y, t.bottom, u.bottom)
-  steps.rescaling_keeps_band(grid, center.x, line.at(u).x, u.bottom, t.bottom)
-  steps.rescaling_keeps_band(grid, center.y, line.at(u).y, u.bottom, t.bottom)
+  steps.rescaling_keeps_span(grid, center.x, line.at(t).x, t.bottom, u.bottom)
+  steps.rescaling_keeps_span(grid, center.y, line.at(t).y, t.bottom, u.bottom)
+  steps.rescaling_keeps_span(grid, center.x, line.at(u).x, u.bottom, t.bottom)
+  steps.rescaling_keeps_span(grid, center.y, line.at(u).y, u.bottom, t.bottom)
 }

@@ -15,8 +15,8 @@ pub spec fn is_time_in(grid: Grid, line: Line, center: Point, t: Fraction) -> Bo
 // A smaller number never rounds to a larger one.
 proof fn rounding_keeps_order(grid: Grid, a: Fraction, b: Fraction, near_a: Int, near_b: Int) {
   require a.bottom > 0, b.bottom > 0, near_a % grid.spacing == 0, near_b % grid.spacing == 0
-  require grid.band_holds(near_a, near_a, a.top, a.bottom),
-    grid.band_holds(near_b, near_b, b.top, b.bottom)
+  require grid.span_holds(near_a, near_a, a.top, a.bottom),
+    grid.span_holds(near_b, near_b, b.top, b.bottom)
   claim if is_no_later(a, b) { near_a <= near_b }
 
   if is_no_later(a, b) {
@@ -37,8 +37,8 @@ proof fn never_turns_back(
   second: Int,
 ) {
   require t.bottom > 0, u.bottom > 0, is_no_later(t, u)
-  require first % grid.spacing == 0, grid.band_holds(first, first, mix(from, to, t), t.bottom)
-  require second % grid.spacing == 0, grid.band_holds(second, second, mix(from, to, u), u.bottom)
+  require first % grid.spacing == 0, grid.span_holds(first, first, mix(from, to, t), t.bottom)
+  require second % grid.spacing == 0, grid.span_holds(second, second, mix(from, to, u), u.bottom)
   claim if from <= to { first <= second } else { second <= first }
 
   a = Fraction { top: mix(from, to, t), bottom: t.bottom }
@@ -204,7 +204,7 @@ pub proof fn has_square_all_along(grid: Grid, line: Line, t: Fraction) {
 
 spec fn nearest(grid: Grid, value: Int, scale: Int) -> Int {
   require scale > 0
-  claim result % grid.spacing == 0 and grid.band_holds(result, result, value, scale)
+  claim result % grid.spacing == 0 and grid.span_holds(result, result, value, scale)
 
   (2 * value + grid.spacing * scale).floor_div(2 * grid.spacing * scale) * grid.spacing
 }

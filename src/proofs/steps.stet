@@ -100,27 +100,27 @@ pub proof fn rescaling_keeps_square(
   require is_time_in(grid, line, center, t), factor > 0
   claim is_time_in(grid, line, center, Fraction { top: t.top * factor, bottom: t.bottom * factor })
 
-  rescaling_keeps_band(grid, center.x, line.at(t).x, t.bottom, factor)
-  rescaling_keeps_band(grid, center.y, line.at(t).y, t.bottom, factor)
+  rescaling_keeps_span(grid, center.x, line.at(t).x, t.bottom, factor)
+  rescaling_keeps_span(grid, center.y, line.at(t).y, t.bottom, factor)
 }
 
-pub proof fn rescaling_keeps_band(grid: Grid, center: Int, value: Int, scale: Int, factor: Int) {
+pub proof fn rescaling_keeps_span(grid: Grid, center: Int, value: Int, scale: Int, factor: Int) {
   require factor > 0
-  claim grid.band_holds(center, center, value, scale)
-    == grid.band_holds(center, center, value * factor, scale * factor)
+  claim grid.span_holds(center, center, value, scale)
+    == grid.span_holds(center, center, value * factor, scale * factor)
 }
 
-// Whether `value / (scale * whole)` is in the band that's centered on `center / whole`.
+// Whether `value / (scale * whole)` is in the span that's centered on `center / whole`.
 pub spec fn is_around(grid: Grid, center: Int, value: Int, scale: Int, whole: Int) -> Bool {
   -grid.spacing * scale * whole <= 2 * (value - center * scale) < grid.spacing * scale * whole
 }
 
 proof fn around_a_center(grid: Grid, center: Int, value: Int, scale: Int, whole: Int) {
   claim is_around(grid, center * whole, value, scale, whole)
-    == grid.band_holds(center, center, value, scale * whole)
+    == grid.span_holds(center, center, value, scale * whole)
 }
 
-proof fn bands_are_convex(
+proof fn spans_are_convex(
   grid: Grid,
   from: Int,
   to: Int,
@@ -129,8 +129,8 @@ proof fn bands_are_convex(
   scale: Int,
   part: Fraction,
 ) {
-  require grid.band_holds(from, from, first, scale),
-    grid.band_holds(to, to, last, scale),
+  require grid.span_holds(from, from, first, scale),
+    grid.span_holds(to, to, last, scale),
     part.is_from_0_to_1()
   claim is_around(grid, mix(from, to, part), mix(first, last, part), scale, part.bottom)
 }
@@ -147,7 +147,7 @@ pub proof fn stretch_follows_step(grid: Grid, stretch: Stretch, part: Fraction) 
   claim is_around(grid, stretch.step.at(part).y, spot.y, stretch.scale, part.bottom)
 
   step = stretch.step
-  bands_are_convex(
+  spans_are_convex(
     grid,
     step.from.x,
     step.to.x,
@@ -156,7 +156,7 @@ pub proof fn stretch_follows_step(grid: Grid, stretch: Stretch, part: Fraction) 
     stretch.scale,
     part,
   )
-  bands_are_convex(
+  spans_are_convex(
     grid,
     step.from.y,
     step.to.y,

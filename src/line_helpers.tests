@@ -1,4 +1,4 @@
-// Short ways for tests to write shapes.
+// Short ways for tests to write points and lines.
 
 import ./geometry { Line, Point }
 
