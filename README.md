@@ -188,7 +188,7 @@ The depth of the recursion isn't proved, so a program that says `must not panic`
 - That a program which imports the package can be released. slow/release.sh releases the three examples above, and a program for each function, in new projects. It takes two minutes and `stet test` doesn't run it, so run it after changing a claim.
 - Speed. test/large.sh rounds the drawings in the first table below at full size, and fails if they take five minutes. test/shapes.sh fails if a map in the second takes over three times as long as its sides alone. test/lean.sh fails if lean polygons take over half as long again as full ones. test/parallels.sh checks that lines which lie side by side stay fast at many slopes and lengths, and test/families.sh, test/repeats.sh and test/far_off.sh do the same for chevrons and nested outlines, for repeats, and for far-off segments.
 - Memory. tests/memory.tests checks that far-off segments add at most half to the bytes allocated. Peaks were only measured by hand.
-- That there's enough stack. The trees recurse, up to 384 levels, and a test builds one of 249.
+- That there's enough stack. The trees recurse, up to 384 levels, and tests build and search one of 249.
 
 The tests also compare the whole result of each call with a slow model in exact fractions.
 

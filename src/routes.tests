@@ -1,4 +1,5 @@
 import random
+import ./deep_trees { cut_only_at_middles, depth, doubling }
 import ./line_helpers { line }
 
 // The same job with no tree, which tries every pair.
@@ -51,13 +52,18 @@ test "more copies of a line than fit in a leaf" {
   expect paths(grid, lines) == plain_paths(grid, lines)
 }
 
-test "lines at ever-doubling distances" {
-  var lines = List.filled(20, line(0, 0, 0, 0))
-  for bits in 0..62 {
-    far = 1 << bits
-    lines.extend([line(far, 0, 0, 0), line(0, far, 0, 0), line(0, 0, far, 0), line(0, 0, 0, far)])
-  }
-
+test "the trees miss nothing among lines at ever-doubling distances" {
+  lines = doubling(line(0, 0, 0, 0))
   grid = Grid { spacing: 1 }
   expect paths(grid, lines) == plain_paths(grid, lines)
+}
+
+test "a search finds the hot squares at every level of a deep tree" {
+  lines = doubling(line(0, 0, 0, 0))
+  grid = Grid { spacing: 1 }
+
+  // A dot has only two coordinates to halve, so its trees are about half as deep as those of lines.
+  centers = cut_only_at_middles(hot.centers(grid, lines).map(dot_at))
+  expect depth(centers) == 110
+  expect lines.map(one => path(grid, centers, one)) == plain_paths(grid, lines)
 }

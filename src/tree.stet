@@ -15,6 +15,8 @@ const leaf_size = 16
 // over three quarters of the lines, so this is plenty.
 const max_guessed_cuts = 128
 
+type GuessCount = Int where 0 <= it <= max_guessed_cuts
+
 // A leaf has only lines, and a branch has only children.
 pub type Tree {
   pub readonly bounds: Bounds,
@@ -26,22 +28,24 @@ pub type Tree {
   }
 
 // Builds a tree that suits a search for each of `searchers`. `enters` says whether such a search
-// has to look within some bounds. Those two only affect the tree's shape, and not what's in it.
+// has to look within some bounds. Those two and `max_guesses` only affect the tree's shape, and not
+// what's in it.
 pub fn Tree.new(
   take lines: List<Line>,
   searchers: [Line],
   enters: pure fn(Line, Bounds) -> Bool,
+  max_guesses: GuessCount = max_guessed_cuts,
 ) -> Tree {
   claim every line: Line { result.copies(line) == (old lines).count_of(line) }
 
-  grow(lines, guesses.guides_among(searchers), max_guessed_cuts, enters)
+  grow(lines, guesses.guides_among(searchers), max_guesses, enters)
 }
 
 // `outer_guides` is a sample of the searchers that enter this part's parent.
 fn grow(
   take lines: List<Line>,
   outer_guides: [Line],
-  guesses_left: Size,
+  guesses_left: GuessCount,
   enters: pure fn(Line, Bounds) -> Bool,
 ) -> Tree {
   claim terminates

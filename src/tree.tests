@@ -1,21 +1,9 @@
+import ./deep_trees { cut_only_at_middles, depth, doubling }
 import ./geometry { Point, Rect }
 import ./line_helpers { line }
 
-fn Tree.depth(self) -> Int { 1 + (@children.map(child => child.depth()).max() else 0) }
-
-// A line at each power of two along each of the four axes.
-fn doubling() -> List<Line> {
-  var lines = List.filled(20, line(0, 0, 0, 0))
-  for bits in 0..62 {
-    far = 1 << bits
-    lines.extend([line(far, 0, 0, 0), line(0, far, 0, 0), line(0, 0, far, 0), line(0, 0, 0, far)])
-  }
-
-  lines
-}
-
 test "the stack holds a tree that only has cuts at the middle, and is as deep as those make it" {
-  expect grow(doubling(), [], 0, (_, _) => true).depth() == 249
+  expect depth(cut_only_at_middles(doubling(line(0, 0, 0, 0)))) == 249
 }
 
 test "far-off lines are fenced off together" {
