@@ -3,7 +3,7 @@
 import snapround { Point, RoundedShape, Segment, Shape }
 import ./drawings { Fine }
 import ./fractions { Vector }
-import ./shape_model { double_area, rings_of, sides, spelled }
+import ./plane { double_area, rings_of, sides, spelled }
 import ./shape_rules { depth, is_one_piece, probes }
 
 fn expect_rules(shapes: [Shape], loose: [Segment], spacing: Int) {

@@ -2,11 +2,7 @@
 
 import snapround { Collapsed, Edge, Original, Point, Rounded, Segment }
 import ./fractions { Fraction, Stroke, Vector, vector, whole }
-
-pub fn stroke(from: Point, to: Point) -> Stroke {
-  start = vector(from.x, from.y)
-  Stroke { start, step: vector(to.x, to.y).minus(start) }
-}
+import ./plane { stroke }
 
 // Returns the index of the first segment with an end whose square's center doesn't fit in an Int.
 pub fn first_out_of_range(segments: [Segment], spacing: Int) -> Int? {
@@ -59,7 +55,7 @@ fn paths(segments: [Segment], spacing: Int) -> List<List<Point>>? {
   strokes.map(one => path(one, hot, spacing))
 }
 
-pub fn square_of(point: Vector, spacing: Int) -> Point? {
+fn square_of(point: Vector, spacing: Int) -> Point? {
   Point { x: try nearest(point.x, spacing), y: try nearest(point.y, spacing) }
 }
 

@@ -2,8 +2,8 @@
 
 import snapround { Collapsed, Edge, Point, Rounded, Segment }
 import ./drawings { Fine }
-import ./fractions { Fraction, vector, whole }
-import ./model { stroke }
+import ./fractions { whole }
+import ./plane { is_close, stroke }
 
 fn expect_rules(segments: [Segment], spacing: Int) {
   rounded = snapround.round(segments, spacing)
@@ -73,11 +73,6 @@ test "a segment isn't covered by a path that's only near its ends and its quarte
   segment = Segment("road", Point(0, 0), Point(400, 0))
   expect is_covered(segment, [Point(0, 0), Point(50, 7), Point(100, 0), Point(400, 0)], 10)
   expect not is_covered(segment, [Point(0, 0), Point(50, 8), Point(100, 0), Point(400, 0)], 10)
-}
-
-pub fn is_close(squared_distance: Fraction, spacing: Int) -> Bool {
-  diagonal = vector(spacing, spacing)
-  squared_distance.compare(diagonal.dot(diagonal).over(whole(4))) <= 0
 }
 
 // The edges that list a segment are just the steps of its path. If it has none, it's collapsed.

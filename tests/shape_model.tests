@@ -5,22 +5,10 @@
 import snapround {
   CollapsedShape, Leftover, Point, Polygon, RoundedShape, RoundedShapes, Segment, Shape,
 }
-import ./fractions { Fraction, Vector, vector, whole }
-import ./model { stroke }
+import ./model
+import ./plane { Side, double_area, encloses, given_sides, rings_of, sides, spelled, turn }
 
-pub data Side { from: Point, to: Point }
-
-// The sides of a ring that's given to the package.
-pub fn given_sides(ring: [Point]) -> List<Side> {
-  is_closed = ring.size >= 2 and ring.first() == ring.last()
-  sides(ring[..ring.size - Int(is_closed)])
-}
-
-pub fn sides(ring: [Point]) -> List<Side> {
-  List.filled_by(ring.size, at => Side { from: ring[at], to: ring[(at + 1) % ring.size] })
-}
-
-pub fn segments_of(shapes: [Shape]) -> List<Segment> {
+fn segments_of(shapes: [Shape]) -> List<Segment> {
   shapes.flat_map(shape => {
     shape.rings.flat_map(given_sides).map(side => Segment(shape.label, side.from, side.to))
   })
@@ -72,10 +60,6 @@ pub fn lean(full: RoundedShapes) -> RoundedShapes {
   RoundedShapes { ..full, shapes }
 }
 
-pub fn rings_of(shape: RoundedShape) -> List<List<Point>> {
-  shape.polygons.flat_map(polygon => polygon.holes + [polygon.outer])
-}
-
 // A vertex goes only if every ring through it runs straight on along the same two edges.
 fn lean_ring(ring: [Point], rings: [List<Point>]) -> List<Point> {
   kept = ring.filter(vertex => {
@@ -98,8 +82,6 @@ fn with_parity(runs: [Side], parity: Int) -> List<Side> {
   edges = Set.of(runs).keys().filter(edge => runs.count(run => run == edge) % 2 == parity)
   edges.sorted_by(edge => spelled([edge.from, edge.to]))
 }
-
-pub fn spelled(ring: [Point]) -> List<(Int, Int)> { ring.map(point => (point.x, point.y)) }
 
 fn polygons_of(edges: [Side]) -> List<Polygon> {
   turned = edges.map(edge => if encloses(edges, edge.middle()) { edge.turned() } else { edge })
@@ -138,10 +120,6 @@ fn turns_farther_left(arrival: Side, a: Side, b: Side) -> Bool {
   if a_turn == b_turn { turn(b, a) > 0 } else { a_turn > b_turn }
 }
 
-fn turn(a: Side, b: Side) -> Int {
-  stroke(a.from, a.to).step.cross(stroke(b.from, b.to).step).sign()
-}
-
 // Cuts a walk in two wherever it repeats a vertex.
 fn split(walk: [Point]) -> List<List<Point>> {
   for end, point in walk {
@@ -156,49 +134,3 @@ fn split(walk: [Point]) -> List<List<Point>> {
 fn from_least(ring: [Point]) -> List<Point> {
   List.filled_by(ring.size, at => ring[at..] + ring[..at]).sorted_by(spelled)[0]
 }
-
-// This is positive if the ring runs counterclockwise.
-pub fn double_area(ring: [Point]) -> Fraction {
-  var total = whole(0)
-  for side in sides(ring) {
-    total = total.plus(vector(side.from.x, side.from.y).cross(vector(side.to.x, side.to.y)))
-  }
-
-  total
-}
-
-// Whether a ray down from the point crosses the sides an odd number of times. A point that's on a
-// side counts as just below it, or just to the right of an upright one.
-pub fn encloses(all: [Side], point: Vector) -> Bool {
-  column = point.x.floor().to_int() else panic("the point is among the sides")
-  crossed = all.count(side => {
-    (left, right) = if side.from.x < side.to.x {
-      (side.from, side.to)
-    } else {
-      (side.to, side.from)
-    }
-
-    left.x <= column < right.x
-      and stroke(left, right).step.cross(point.minus(vector(left.x, left.y))).sign() > 0
-  })
-
-  crossed % 2 == 1
-}
-
-pub fn Side.holds(self, point: Point) -> Bool {
-  min(@from.x, @to.x) <= point.x <= max(@from.x, @to.x)
-    and min(@from.y, @to.y) <= point.y <= max(@from.y, @to.y)
-    and turn(self, Side { from: @from, to: point }) == 0
-}
-
-// Whether each has its ends on opposite sides of the other.
-pub fn Side.crosses(self, other: Side) -> Bool { @separates(other) and other.separates(self) }
-
-fn Side.separates(self, other: Side) -> Bool {
-  turn(self, Side { from: @from, to: other.from }) * turn(self, Side { from: @from, to: other.to })
-    < 0
-}
-
-pub fn Side.middle(self) -> Vector { stroke(@from, @to).at(whole(1).half()) }
-
-pub fn Side.turned(self) -> Side { Side { from: @to, to: @from } }

@@ -4,9 +4,7 @@ import random
 import snapround { Point, Polygon, RoundedShape, RoundedShapes, Shape }
 import ./drawings { Fine }
 import ./fractions { Vector, vector, whole }
-import ./model { stroke }
-import ./rules { is_close }
-import ./shape_model { Side, double_area, encloses, given_sides, sides, spelled }
+import ./plane { Side, double_area, encloses, given_sides, is_close, sides, spelled, stroke }
 
 // A point in each region that the edges enclose, since `encloses` looks just below an edge.
 pub fn probes(rounded: RoundedShapes) -> List<Vector> {
