@@ -3,6 +3,9 @@
 import random
 import snapround { Point, Segment, Shape }
 
+pub const highest = Int.max_value()
+pub const lowest = Int.min_value()
+
 // A spacing for small drawings, whose lines often touch its squares at a side or a corner.
 pub type Fine = Int where 1 <= it <= 6
 
@@ -30,6 +33,8 @@ pub fn scattered(seed: Int, count: Size, reach: Int) -> List<Segment> {
 }
 
 pub fn points(pairs: [(Int, Int)]) -> List<Point> { pairs.map(((x, y)) => Point(x, y)) }
+
+pub fn square(a: Int, b: Int) -> List<(Int, Int)> { [(a, a), (b, a), (b, b), (a, b)] }
 
 pub fn shape(label: Str, rings: [List<(Int, Int)>]) -> Shape {
   Shape(label, rings.map(ring => points(ring)))

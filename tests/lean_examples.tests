@@ -4,11 +4,8 @@ import snapround {
   Collapsed, CollapsedShape, Point, Polygon, Rounded, RoundedShape, RoundedShapes, Segment, Shape,
   round_shapes, round_shapes_lean,
 }
-import ./drawings { points, shape }
-import ./shape_examples { intact, leftover, polygon, square }
-
-const highest = Int.max_value()
-const lowest = Int.min_value()
+import ./drawings { highest, lowest, points, shape, square }
+import ./expected { intact, leftover, polygon }
 
 fn expect_lean(rings: [List<(Int, Int)>], polygons: [Polygon], spacing: Int = 10) {
   rounded = round_shapes_lean([shape("area", rings)], [], spacing)

@@ -3,15 +3,15 @@
 import snapround { Point, RoundedShape, Segment, Shape }
 import ./drawings { Fine }
 import ./fractions { Vector }
-import ./plane { double_area, rings_of, sides, spelled }
-import ./shape_rules { depth, is_one_piece, probes }
+import ./plane { rings_of, sides }
+import ./validity { depth, expect_valid, probes }
 
 fn expect_rules(shapes: [Shape], loose: [Segment], spacing: Int) {
   full = snapround.round_shapes(shapes, loose, spacing)
   points = probes(full)
   lean = snapround.round_shapes_lean(shapes, loose, spacing)
   for at, shape in lean.shapes {
-    expect_valid(shape)
+    expect_valid(shape, points)
     expect_same_cover(full.shapes[at], shape, points)
   }
 
@@ -27,20 +27,6 @@ fn expect_sides_meet_at_ends(shapes: [RoundedShape]) {
   for at, side in all {
     expect vertices.all(point => not side.holds(point) or point == side.from or point == side.to)
     expect not all[..at].any(other => side.crosses(other))
-  }
-}
-
-fn expect_valid(shape: RoundedShape) {
-  expect shape.polygons.map(polygon => spelled(polygon.outer)).is_sorted()
-  for polygon in shape.polygons {
-    expect double_area(polygon.outer).sign() > 0
-    expect polygon.holes.all(hole => double_area(hole).sign() < 0)
-    expect polygon.holes.map(spelled).is_sorted() and is_one_piece(polygon)
-  }
-
-  for ring in rings_of(shape) {
-    expect ring.size >= 3 and Set.of(ring).size == ring.size
-    expect spelled(ring).min() == spelled(ring).first()
   }
 }
 

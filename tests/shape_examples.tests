@@ -1,30 +1,15 @@
 // Shapes that are small enough to work out by hand.
 
 import snapround {
-  Collapsed, CollapsedShape, Leftover, Original, Point, Polygon, RoundedShape, Segment, Shape,
-  ShapeProblem, round_shapes,
+  Collapsed, CollapsedShape, Original, Point, Polygon, RoundedShape, Segment, Shape, ShapeProblem,
+  round_shapes,
 }
-import ./drawings { points, shape }
-
-const highest = Int.max_value()
-const lowest = Int.min_value()
-
-pub fn polygon(outer: [(Int, Int)], holes: [List<(Int, Int)>] = []) -> Polygon {
-  Polygon { outer: points(outer), holes: holes.map(hole => points(hole)) }
-}
-
-// A shape that has lost nothing.
-pub fn intact(label: Str, polygons: [Polygon]) -> RoundedShape {
-  RoundedShape { label, polygons, leftovers: [], collapsed_rings: [] }
-}
+import ./drawings { highest, lowest, points, shape, square }
+import ./expected { intact, leftover, polygon }
 
 fn expect_polygons(rings: [List<(Int, Int)>], polygons: [Polygon], spacing: Int = 10) {
   rounded = round_shapes([shape("area", rings)], [], spacing)
   expect rounded.shapes == [intact("area", polygons)] and rounded.collapsed.is_empty()
-}
-
-pub fn leftover(x1: Int, y1: Int, x2: Int, y2: Int) -> Leftover {
-  Leftover { from: Point(x1, y1), to: Point(x2, y2) }
 }
 
 fn lot() -> Shape {
@@ -126,8 +111,6 @@ test "shapes that vanish" {
     [leftover(200, 20, 230, 20)],
   ]
 }
-
-pub fn square(a: Int, b: Int) -> List<(Int, Int)> { [(a, a), (b, a), (b, b), (a, b)] }
 
 test "an island with a pond, in a lake" {
   expect_polygons(
