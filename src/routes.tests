@@ -46,7 +46,7 @@ test "slanted cuts miss nothing among crowded lines that run one way" (seed: Int
   expect paths(grid, lines) == plain_paths(grid, lines)
 }
 
-test "more copies of a line than fit in a leaf" {
+test "the trees miss nothing among more copies of a line than fit in a leaf" {
   lines = List.filled(100, line(0, 0, 40, 40)) + List.filled(100, line(0, 40, 40, 0))
   grid = Grid { spacing: 10 }
   expect paths(grid, lines) == plain_paths(grid, lines)

@@ -13,17 +13,20 @@ fn expect_agreement(segments: [Segment], spacing: Int) {
   }
 }
 
-test "crowded drawings" (seed: Int, spacing: Fine) {
+test "crowded drawings round as in the model" (seed: Int, spacing: Fine) {
   expect_agreement(drawings.scattered(seed, 5, 8), spacing)
 }
 
 type Positive = Int where it >= 1
 
-test "any coordinates and any spacing" (ends: [(Int, Int, Int, Int); 3], spacing: Positive) {
+test "segments round as in the model, with any coordinates and spacing" (
+  ends: [(Int, Int, Int, Int); 3],
+  spacing: Positive,
+) {
   expect_agreement(drawings.labeled(ends), spacing)
 }
 
-test "drawings of every magnitude, on a fine grid and a coarse one" {
+test "drawings of every magnitude round as in the model, on a fine grid and a coarse one" {
   bits = each(3..=62)
   spacing = each(1, (1 << (bits - 2)) - 1)
   expect_agreement(drawings.scattered(bits, 5, (1 << bits) - 1), spacing)
@@ -43,7 +46,7 @@ test "ties are still exact when a crowded drawing is blown up" (seed: Int, spaci
   expect_agreement(drawings.labeled(ends), spacing * scale)
 }
 
-test "drawings that fill several levels of the tree" {
+test "drawings that fill several levels of the tree round as in the model" {
   (count, reach, spacing) = each((70, 6, 1), (70, 12, 2), (40, 300, 7), (25, 1 << 61, 1 << 57))
   expect_agreement(drawings.scattered(count, count, reach), spacing)
 }
@@ -62,19 +65,19 @@ fn expect_shapes_agree(shapes: [Shape], loose: [Segment], spacing: Int) {
   }
 }
 
-test "crowded shapes, with a loose segment" (seed: Int, spacing: Fine) {
+test "crowded shapes and a loose segment round as in the model" (seed: Int, spacing: Fine) {
   expect_shapes_agree(drawings.scribbles(seed, 8), drawings.scattered(seed, 1, 8), spacing)
 }
 
-test "shapes with holes and islands that touch" (seed: Int) {
+test "shapes with holes and islands that touch round as in the model" (seed: Int) {
   expect_shapes_agree([drawings.mosaic(seed, 3, 2)], [], 1)
 }
 
-test "rectangles that abut, overlap and repeat" (seed: Int, spacing: Fine) {
+test "rectangles that abut, overlap and repeat round as in the model" (seed: Int, spacing: Fine) {
   expect_shapes_agree(drawings.rectangles(seed), drawings.scattered(seed, 1, 12), spacing)
 }
 
-test "shapes with any coordinates and any spacing" (
+test "shapes round as in the model, with any coordinates and spacing" (
   rings: [[(Int, Int); 3]; 2],
   loose: (Int, Int, Int, Int),
   spacing: Positive,
@@ -83,13 +86,13 @@ test "shapes with any coordinates and any spacing" (
   expect_shapes_agree(shapes, drawings.labeled([loose]), spacing)
 }
 
-test "shapes of every magnitude, on a fine grid and a coarse one" {
+test "shapes of every magnitude round as in the model, on a fine grid and a coarse one" {
   bits = each(3..=62)
   spacing = each(1, (1 << (bits - 2)) - 1)
   expect_shapes_agree(drawings.scribbles(bits, (1 << bits) - 1), [], spacing)
 }
 
-test "straight runs and bends of one unit, at every magnitude" {
+test "straight runs and bends of one unit round as in the model, at every magnitude" {
   (bits, bend) = (each(3..=63), each(-1, 0, 1))
   (run, rise) = ((1 << (bits - 1)) - 1, (1 << (bits - 2)) + 1)
   slope = List.filled_by(5, at => Point((at - 2) * run, (at - 2) * rise + bend * Int(at == 1)))

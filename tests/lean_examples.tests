@@ -23,7 +23,7 @@ fn full_polygons(rings: [List<(Int, Int)>]) -> List<Polygon> {
   round_shapes([shape("area", rings)], [], 10).shapes[0].polygons
 }
 
-test "a traced lot with a yard" {
+test "a traced lot and its yard keep only their corners when lean" {
   rings: List<List<(Int, Int)>> = [
     [(19, -3), (42, 1), (58, -2), (61, 21), (59, 40), (31, 38), (-2, 41), (2, 18), (1, 2)],
     [(21, 9), (29, 11), (41, 10), (39, 31), (18, 29)],
@@ -37,7 +37,7 @@ test "a traced lot with a yard" {
   expect full.outer.size == 9 and full.holes[0].size == 5
 }
 
-test "a slope and a slight bend" {
+test "a lean ring loses the vertices along a slope, and keeps a slight bend" {
   expect_lean(
     [[(0, 0), (21, 9), (39, 22), (60, 30), (60, 70), (30, 60), (0, 40)]],
     [polygon([(0, 0), (60, 30), (60, 70), (30, 60), (0, 40)])],
@@ -115,7 +115,7 @@ test "an outer ring keeps the vertex where a hole touches it" {
   )
 }
 
-test "so does one that was given with that vertex, and its hole" {
+test "a lean outer ring keeps a vertex that it was given, where a hole touches it" {
   outer: List<(Int, Int)> = [(0, 0), (60, 0), (60, 40), (30, 40), (0, 40)]
   hole: List<(Int, Int)> = [(20, 20), (30, 40), (40, 20)]
   expect_lean([outer, hole], [polygon(outer, [hole])])

@@ -53,14 +53,17 @@ test "lean polygons are valid, and cover the same points" (seed: Int, spacing: F
   expect_rules(shapes, drawings.scattered(seed, 1, 12), spacing)
 }
 
-test "the same holds in a large mosaic, where many rings touch" {
+test "lean polygons are valid and cover the same points in a large mosaic, where many rings touch" {
   expect_rules([drawings.mosaic(each(0..10), 8, 7)], [], each(1, 5))
 }
 
-test "the same holds for shapes that tile a square" (seed: Int, spacing: Fine) {
+test "lean tiles of a square are valid, and cover the same points" (seed: Int, spacing: Fine) {
   expect_rules(drawings.tiling(seed), drawings.scattered(seed, 2, 14), spacing)
 }
 
-test "the same holds for rectangles that abut, overlap and repeat" (seed: Int, spacing: Fine) {
+test "lean rectangles that abut, overlap and repeat are valid, and cover the same points" (
+  seed: Int,
+  spacing: Fine,
+) {
   expect_rules(drawings.rectangles(seed), drawings.scattered(seed, 1, 12), spacing)
 }

@@ -98,17 +98,17 @@ fn expect_accounted_for(rounded: Rounded, index: Int, label: Str) {
   }
 }
 
-test "the rules hold for crowded drawings" (seed: Int, spacing: Fine) {
+test "the rules for edges and paths hold for crowded drawings" (seed: Int, spacing: Fine) {
   expect_rules(drawings.scattered(seed, 6, 8), spacing)
 }
 
-test "the rules hold for drawings of every magnitude" {
+test "the rules for edges and paths hold for drawings of every magnitude" {
   bits = each(3..=62)
   expect_rules(drawings.scattered(bits, 6, (1 << bits) - 1), each(1, 1 << (bits - 3)))
 }
 
 // On a grid of 2, these points are the centers, sides and corners of four squares.
-test "the rules hold for every two segments on 4 by 4 points" {
+test "the rules for edges and paths hold for every two segments on 4 by 4 points" {
   var all = List<(Int, Int, Int, Int)>()
   for a in 0..16 {
     for b in a..16 { all.push((a % 4 - 1, a / 4 - 1, b % 4 - 1, b / 4 - 1)) }

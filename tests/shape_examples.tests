@@ -20,7 +20,7 @@ fn lot() -> Shape {
   ])
 }
 
-test "a lot with a yard and a well" {
+test "a lot keeps its yard as a hole, and its well collapses" {
   rounded = round_shapes([lot()], [], 10)
   yard = polygon([(0, 0), (60, 0), (60, 60), (0, 60)], [[(20, 20), (20, 40), (40, 40), (40, 20)]])
   expect rounded.shapes == [RoundedShape { ..intact("lot", [yard]), collapsed_rings: [2] }]
@@ -30,7 +30,7 @@ test "a lot with a yard and a well" {
     == [8, 9, 10].map(index => Collapsed { index, label: "lot", at: Point(10, 50) })
 }
 
-test "a neck closes" {
+test "a neck that closes leaves two polygons and a leftover" {
   bottom = points([(0, 0), (20, 0), (20, 8), (40, 8), (40, 0), (60, 0)])
   top = points([(60, 20), (40, 20), (40, 12), (20, 12), (20, 20), (0, 20)])
   rounded = round_shapes([Shape("bone", [bottom + top])], [], 10)
@@ -43,14 +43,14 @@ test "a neck closes" {
   expect rounded.collapsed.is_empty()
 }
 
-test "a bay's mouth closes" {
+test "a bay whose mouth closes becomes a hole" {
   expect_polygons(
     [[(0, 0), (60, 0), (60, 40), (32, 40), (40, 20), (20, 20), (28, 40), (0, 40)]],
     [polygon([(0, 0), (60, 0), (60, 40), (30, 40), (0, 40)], [[(20, 20), (30, 40), (40, 20)]])],
   )
 }
 
-test "one shape falls in two" {
+test "a shape whose pieces meet only at points becomes two polygons" {
   expect_polygons(
     [[(0, 0), (40, 0), (40, 40), (0, 40)], [(2, 20), (20, 10), (38, 20), (20, 30)]],
     [
@@ -65,7 +65,7 @@ test "one shape falls in two" {
   )
 }
 
-test "neighbors and a road" {
+test "neighbors still share their border, and gain a vertex where a road crosses" {
   west = shape("west", [[(0, 0), (40, 0), (46, 60), (0, 60)]])
   east = shape("east", [[(40, 0), (80, 0), (80, 60), (46, 60), (44, 40)]])
   rounded = round_shapes([west, east], [Segment("road", Point(-20, 18), Point(100, 18))], 10)
@@ -85,7 +85,7 @@ test "neighbors and a road" {
   ]
 }
 
-test "shapes that vanish" {
+test "shapes that vanish are reported, with their leftovers and collapsed rings" {
   wall = shape("wall", [[(0, 1), (50, 1), (50, 3), (0, 3)]])
   frame = shape("frame", [
     [(98, -2), (132, -2), (132, 32), (98, 32)],
@@ -112,7 +112,7 @@ test "shapes that vanish" {
   ]
 }
 
-test "an island with a pond, in a lake" {
+test "an island in a lake is a polygon of its own, and keeps its pond" {
   expect_polygons(
     [square(31, 41), square(1, 71), square(21, 51), square(11, 61)],
     [
@@ -122,7 +122,7 @@ test "an island with a pond, in a lake" {
   )
 }
 
-test "a shape as large as an Int allows" {
+test "a shape can be as large as an Int allows" {
   expect_polygons(
     [[(lowest, lowest), (lowest, highest), (highest, highest), (highest, lowest)]],
     [polygon(square(lowest, highest))],
