@@ -11,7 +11,9 @@ pub module
 // No drawing may overflow a sum or an index, whatever its coordinates.
 must only panic explicitly
 
-part shapes, src/edges, src/proofs/edges, src/proofs/paths, src/terms/lines
+part shapes, src/edges, src/rebuild, src/sides
+part src/proofs/edges, src/proofs/paths, src/proofs/sides
+part src/terms/lines, src/terms/shapes
 
 import ./src/geometry { Fraction, Line, are_crossing }
 import ./src/grid { Grid, Spacing }
