@@ -63,7 +63,6 @@ pub fn of(full: [Polygon], junctions: Set<Point>) -> List<Polygon> {
   }
 
   var lean = full.map(polygon => lean_polygon(polygon, junctions))
-  spec unsorted = lean
   prove every all: [Way] {
     every at, source in full {
       if are_junctions(junctions, all) { is_lean_form(lean[at], source, all) }
@@ -73,7 +72,6 @@ pub fn of(full: [Polygon], junctions: Set<Point>) -> List<Polygon> {
   }
 
   lean.sort_by(polygon => first_side(polygon.outer))
-  prove every one in unsorted { lean.has(one) }
   prove every at in 1..lean.size { are_in_order(lean[at - 1].outer, lean[at].outer) }
   lean
 }

@@ -97,13 +97,13 @@ proof fn overlap_has_an_end_inside(a: Line, b: Line, t: Fraction, u: Fraction) {
 
   // Each starts before the other ends.
   starts_before_end(a, b, t, u)
-  starts_before_end(b, a, u, t)
+  starts_before_end(b, a, u, t)  // This is the same, the other way around.
 
   // So unless they're the same, one of the four ends is between the other piece's two.
   between_is_run_through(a, b.from)
   between_is_run_through(a, b.to)
-  between_is_run_through(b, a.from)
-  between_is_run_through(b, a.to)
+  between_is_run_through(b, a.from)  // `b` may hold the start of `a`,
+  between_is_run_through(b, a.to)    // or its end.
 }
 
 proof fn starts_before_end(a: Line, b: Line, t: Fraction, u: Fraction) {
@@ -117,7 +117,7 @@ proof fn starts_before_end(a: Line, b: Line, t: Fraction, u: Fraction) {
   // The spot that they share is after the one's start, and before the other's end.
   (spot, whole) = (a.at(t), t.bottom)
   prove (a.from.x * whole, a.from.y * whole) < (spot.x, spot.y)
-  prove (spot.x, spot.y) < (b.to.x * whole, b.to.y * whole)
+  prove (spot.x, spot.y) < (b.to.x * whole, b.to.y * whole)  // This is the second half.
 }
 
 proof fn between_is_run_through(line: Line, point: Point) {
